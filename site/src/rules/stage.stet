@@ -1,0 +1,38 @@
+// The stage is the square that everything happens in. Its origin is the top left corner, and y
+// points down. "Left" and "right" always mean the player's.
+import vectors
+
+pub const size = 800.0
+pub const middle = size / 2.0
+
+// Liquid stops this far from the edge, so that all of it can always be seen.
+const rim = 12.0
+
+pub type Point = vectors.Vec2<F64>
+
+pub fn point(x: F64, y: F64) -> Point { vectors.vec2(x, y) }
+
+pub fn mirrored(at: Point) -> Point { point(size - at.x, at.y) }
+
+pub fn holds(at: Point) -> Bool { 0.0 < at.x < size and 0.0 < at.y < size }
+
+// The nearest point inside the rim. Even a point that isn't a number ends up there.
+pub fn confined(at: Point) -> Point {
+  claim holds(result)
+
+  point(inside_rim(at.x), inside_rim(at.y))
+}
+
+fn inside_rim(value: F64) -> F64 {
+  if value > size - rim { size - rim } else if value > rim { value } else { rim }
+}
+
+// Goes from 0 to 1 as `value` goes from `from` to `to`, with a gentle start and end.
+pub fn ease(from: F64, to: F64, value: F64) -> F64 {
+  part = ((value - from) / (to - from)).clamp(0.0, 1.0)
+  part * part * (3.0 - 2.0 * part)
+}
+
+expect confined(point(-5.0, 900.0)) == point(12.0, 788.0)
+expect confined(point(F64.nan(), 30.0)) == point(12.0, 30.0)
+expect [-1.0, 3.0, 9.0].map(value => ease(2.0, 4.0, value)) == [0.0, 0.5, 1.0]
