@@ -49,3 +49,12 @@ fn squared_distance(magnet: Magnet, at: Point) -> F64 {
   height = pole_depth + F64(magnet.gap)
   (magnet.spot - at).length_squared() + height * height
 }
+
+// Even all four magnets together can't make liquid bristle from across the face.
+pub proof fn distant_magnets_raise_nothing(magnets: Magnets, at: Point) {
+  require every magnet in magnets.all {
+    200.0 * 200.0 <= (magnet.spot - at).length_squared() <= 1e9
+  }
+
+  claim lifting_pressure(strength(magnets, at)) < flattening_pressure
+}

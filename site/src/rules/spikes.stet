@@ -1,0 +1,93 @@
+// Where the liquid stands up. Spikes are the shape of a pool's surface, and hold no drops of their
+// own.
+import math { tau }
+import ./field { flattening_pressure, lifting_pressure }
+import ./magnets { Color, Magnets }
+import ./stage { Point, point }
+
+// `height` runs from 0 to 1, and `lean` is the way from the base to the tip at full height.
+pub data Spike { base: Point, height: F64, lean: Point }
+
+pub const spacing = 15.0
+
+// A spike draws on the drops within this distance of its base.
+const footing = 20.0
+
+// Spikes repel each other, so they stand in rings around a magnet's spot.
+const sites = rings(11)
+
+fn rings(count: Int) -> List<Point> {
+  var found: List<Point> = [point(0.0, 0.0)]
+  for ring in 1..=count {
+    for place in 0..6 * ring {
+      angle = tau * F64(place) / F64(6 * ring)
+      found.push(point(angle.cos(), angle.sin()) * (spacing * F64(ring)))
+    }
+  }
+
+  found
+}
+
+pub fn raised_by(magnets: Magnets, drops: [Point]) -> List<Spike> {
+  // Spikes rise only where the local field beats surface tension and gravity.
+  claim every spike in result {
+    lifting_pressure(field.strength(magnets, spike.base)) > flattening_pressure
+  }
+
+  // None grows out of dry skin.
+  claim every spike in result { is_wet(spike.base, drops) }
+
+  var spikes = List<Spike>()
+  for color in Color.all {
+    for site in sites {
+      base = magnets.get(color).spot + site
+      if not is_strongest(magnets, color, base) { continue }
+      if spike_at(base, magnets, color, drops) is some(spike) { spikes.push(spike) }
+    }
+  }
+
+  spikes
+}
+
+// Where the rings of two magnets overlap, only the stronger one's count. A tie goes to the first.
+fn is_strongest(magnets: Magnets, color: Color, at: Point) -> Bool {
+  Color.all.min_by(it => -field.of_magnet(magnets.get(it), at)) == color
+}
+
+fn is_wet(at: Point, drops: [Point]) -> Bool {
+  drops.any(drop => (drop - at).length_squared() < 6.0 * 6.0)
+}
+
+fn spike_at(base: Point, magnets: Magnets, color: Color, drops: [Point]) -> Spike? {
+  spec is_lifted = lifting_pressure(field.strength(magnets, base)) > flattening_pressure
+  claim (result is not none) == (is_lifted and is_wet(base, drops))
+  claim if result is some(spike) { identical(spike.base, base) }
+
+  lift = lifting_pressure(field.strength(magnets, base))
+  if not (lift > flattening_pressure and is_wet(base, drops)) { return none }
+  (depth, downhill) = mound_at(base, drops)
+  vigor = (1.0 - (flattening_pressure / lift).sqrt()).pow(0.7)
+  Spike {
+    base,
+    height: vigor * (0.25 + 0.75 * stage.ease(1.0, 8.0, depth)),
+    lean: downhill * 1.7 + fanned(base - magnets.get(color).spot) + color.reach() * 0.13,
+  }
+}
+
+// How much liquid there is around a point, and which way its surface slopes down.
+fn mound_at(at: Point, drops: [Point]) -> (F64, Point) {
+  var depth = 0.0, downhill = point(0.0, 0.0)
+  for drop in drops {
+    weight = 1.0 - (at - drop).length_squared() / (footing * footing)
+    if weight <= 0.0 { continue }
+    depth += weight
+    downhill += (at - drop) * weight
+  }
+
+  (depth, downhill / depth)
+}
+
+// Spikes follow the lines of the field, which fan out from the spot.
+fn fanned(from_spot: Point) -> Point {
+  from_spot * (0.85 * stage.ease(105.0, 25.0, from_spot.length()) - 0.1)
+}
