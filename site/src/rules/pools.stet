@@ -1,0 +1,45 @@
+// Sorts the drops into pools. Two drops are in one pool if a chain of touching drops joins them.
+import ./neighbors
+import ./stage { Point }
+
+pub type Pool = List<Point>
+
+pub fn of(drops: [Point]) -> List<Pool> {
+  // However the liquid divides, its pools add up to the same number of drops.
+  claim result.sum(pool => pool.size) == drops.size
+
+  leaders = leaders_of(drops)
+  var pools = Map<Int, Pool>()
+  for index, drop in drops {
+    invariant pools.values().sum(pool => pool.size) == index
+
+    pools.get_or_insert(top_leader(leaders, index), []).push(drop)
+  }
+
+  pools.values()
+}
+
+// Each drop names an earlier drop of its pool, except the pool's first, which names itself.
+fn leaders_of(drops: [Point]) -> List<Int> {
+  var leaders: List<Int> = List.filled_by(drops.size, index => Int(index))
+  for pair in neighbors.touching(drops) {
+    (a, b) = (top_leader(leaders, pair.a), top_leader(leaders, pair.b))
+    leaders[max(a, b)] = min(a, b)
+  }
+
+  leaders
+}
+
+fn top_leader(leaders: [Int], drop: Int) -> Int {
+  var leader = drop
+  while leaders[leader] != leader { leader = leaders[leader] }
+
+  leader
+}
+
+test "a neck of one drop joins two pools, and without it they divide" {
+  drops = [100.0, 130.0, 140.0, 110.0, 150.0, 120.0].map(x => stage.point(x, 50.0))
+  expect of(drops).map(pool => pool.size) == [6]
+  expect of(drops[..5]).map(pool => pool.size) == [2, 3]
+  expect of([]).is_empty()
+}
