@@ -1,0 +1,57 @@
+// How the eyes and the mouth answer the pools.
+import ./reading { Feature, Reading }
+
+// `openness` is in percent. `tilt` is the lid's slant, measured as a brow's is.
+pub data Eye { openness: Int, tilt: Int }
+
+// Each corner's rise is in stage units, and `gape` is in percent.
+pub data Mouth { left_rise: Int, right_rise: Int, gape: Int }
+
+const resting_openness = 46
+
+pub fn eye_under(brow: Feature?) -> Eye {
+  claim 15 <= result.openness <= 100
+  claim if brow is some(it) {
+    (result.tilt > 0) == (it.slant > 0) and (result.tilt < 0) == (it.slant < 0)
+  }
+
+  claim if brow is some(it) {
+    (result.openness > resting_openness) == (it.lift > 0)
+      and (result.openness < resting_openness) == (it.lift < 0)
+  }
+
+  Feature { lift, slant } = brow else return Eye { openness: 100, tilt: 0 }
+  Eye {
+    openness: (resting_openness + 3 * lift).clamp(15, 100),
+    tilt: (slant * 3 / 2).clamp(-26, 26),
+  }
+}
+
+pub proof fn raising_a_brow_never_narrows_its_eye(low: Feature, high: Feature) {
+  require low.lift <= high.lift
+  claim eye_under(low).openness <= eye_under(high).openness
+}
+
+// The corners follow the mustache's tips, and the jaw drops only when both eyes are wide.
+pub fn mouth_of(face: Reading) -> Mouth {
+  narrower = min(eye_under(face.left_brow).openness, eye_under(face.right_brow).openness)
+  Mouth {
+    left_rise: corner_rise(face.left_mustache, face.left_brow),
+    right_rise: corner_rise(face.right_mustache, face.right_brow),
+    gape: max(0, narrower - 75) * 4,
+  }
+}
+
+// A worried brow or a lowered one drags its corner down a little, too.
+fn corner_rise(mustache: Feature?, brow: Feature?) -> Int {
+  gloom = max(0, brow?.slant else 0) - 2 * min(0, brow?.lift else 0)
+  (-(mustache?.slant else 0) - gloom).clamp(-18, 18)
+}
+
+test "the mouth follows the mustache, and opens when both brows are gone" {
+  face = Reading { ..reading.of([]), left_mustache: Feature { lift: 0, slant: -10 } }
+  expect mouth_of(face) == Mouth { left_rise: 10, right_rise: 0, gape: 100 }
+
+  worried = Reading { ..face, right_brow: Feature { lift: 0, slant: 7 } }
+  expect mouth_of(worried) == Mouth { left_rise: 10, right_rise: -7, gape: 0 }
+}
