@@ -27,6 +27,7 @@ pub data Reading {
   left_mustache: Feature?,
   right_mustache: Feature?,
   brows_meet: Bool,
+  runaways: List<Point>,  // The middle of each large pool that has left the forehead and the lip.
   pool_count: Int,
   tally: Tally,
 }
@@ -44,6 +45,7 @@ pub fn of(drops: [Point]) -> Reading {
     left_mustache: measure(zones.left_lip, grooves.left_mustache),
     right_mustache: measure(zones.right_lip.map(stage.mirrored), grooves.left_mustache),
     brows_meet: all_pools.any(pool => fills(pool, :left_forehead) and fills(pool, :right_forehead)),
+    runaways: all_pools.filter(pool => fills(pool, :elsewhere)).map(pool => middle_of(pool)),
     pool_count: all_pools.size,
     tally: Tally {
       left_brow: zones.left_forehead.size,

@@ -34,6 +34,7 @@ test "turning clockwise lowers the left brow's inner end, and raises the right o
 test "a brow that's off the head is astray" {
   found = with_moved(:left_forehead, at => at - point(180.0, 220.0))
   expect found.left_brow is none
+  expect found.runaways is [middle] and (middle - point(115.0, 77.0)).length() < 10.0
   expect found.tally == Tally { left_brow: 0, right_brow: 180, mustache: 240, astray: 180 }
 }
 
