@@ -47,3 +47,11 @@ pub fn glow(pen: Pen, rgb: Str, opacity: F64, center: Point, radius: F64) {
   pen.fill_style = fade
   pen.fill_rect(center.x - radius, center.y - radius, 2.0 * radius, 2.0 * radius)
 }
+
+// A canvas that isn't on the page.
+pub fn new_canvas(width: Int, height: Int) -> HTMLCanvasElement {
+  canvas = document.create_element("canvas")
+  canvas.width = width
+  canvas.height = height
+  canvas
+}

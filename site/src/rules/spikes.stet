@@ -66,11 +66,11 @@ fn spike_at(base: Point, magnets: Magnets, color: Color, drops: [Point]) -> Spik
   lift = lifting_pressure(field.strength(magnets, base))
   if not (lift > flattening_pressure and is_wet(base, drops)) { return none }
   (depth, downhill) = mound_at(base, drops)
-  vigor = (1.0 - (flattening_pressure / lift).sqrt()).pow(0.7)
+  vigor = (1.0 - (flattening_pressure / lift).sqrt()).sqrt()
   Spike {
     base,
-    height: vigor * (0.25 + 0.75 * stage.ease(1.0, 8.0, depth)),
-    lean: downhill * 1.7 + fanned(base - magnets.get(color).spot) + color.reach() * 0.13,
+    height: vigor * (0.35 + 0.65 * stage.ease(1.0, 8.0, depth)),
+    lean: downhill * 1.7 + fanned(base - magnets.get(color).spot) + color.reach() * 0.08,
   }
 }
 
