@@ -1,7 +1,72 @@
-import test_tabs { css, open_tab }
+import test_tabs { css, wait }
+import ./helpers {
+  drag, is_eye_white_at, is_liquid_at, mood, move_pointer, open_page, pixels_per_unit, place_of,
+}
 
-test "a resting eye is half shut" with test_tabs {
-  tab = open_tab("/")
-  expect tab.color_at(css("canvas"), 270.0, 396.0).b > 230
-  expect tab.color_at(css("canvas"), 280.0, 365.0).b < 150
+with test_tabs
+
+test "a magnet lifts a brow, and the eye under it opens" {
+  tab = open_page()
+  expect mood(tab) == "Deadpan"
+  expect is_liquid_at(tab, 300, 300) and not is_eye_white_at(tab, 280, 368)
+
+  drag(tab, "Red magnet", 220, 110)
+  wait(1500ms)
+  expect place_of(tab, "Red magnet") == (220, 110)
+  expect mood(tab) == "Skeptical"
+  expect is_liquid_at(tab, 276, 225) and not is_liquid_at(tab, 300, 300)
+  expect is_eye_white_at(tab, 280, 368) and not is_eye_white_at(tab, 520, 368)
+}
+
+test "a brow can be led off the head, and he watches it go" {
+  tab = open_page()
+  for (x, y) in [(220.0, 180.0), (160.0, 160.0), (100.0, 140.0), (40.0, 120.0)] {
+    drag(tab, "Red magnet", x, y)
+    wait(600ms)
+  }
+
+  expect mood(tab) == "Robbed" and is_liquid_at(tab, 105, 225)
+  expect is_eye_white_at(tab, 310, 388) and not is_eye_white_at(tab, 280, 380)
+
+  // A click lifts the magnet away.
+  tab.click("Red magnet")
+  wait(3s)
+  expect mood(tab) == "Deadpan" and is_liquid_at(tab, 300, 300)
+}
+
+test "a magnet stops at the edge, and is under the pointer again when that comes back" {
+  tab = open_page()
+  tab.hover("Green magnet")
+  tab.pointer_down()
+  move_pointer(tab, 900, 500)
+  expect place_of(tab, "Green magnet") == (760, 500)
+  move_pointer(tab, 700, 500)
+  tab.pointer_up()
+  move_pointer(tab, 690, 480)
+  expect place_of(tab, "Green magnet") == (700, 500)
+}
+
+test "two fingers lead two magnets, and an interrupted touch leaves them where they are" {
+  tab = open_page()
+  (stage, scale) = (css(".stage"), pixels_per_unit(tab))
+  tab.finger_down(stage, 72.0 * scale, 76.0 * scale, finger: 1)
+  tab.finger_down(stage, 728.0 * scale, 76.0 * scale, finger: 2)
+  tab.finger_move(stage, 220.0 * scale, 110.0 * scale, finger: 1)
+  tab.finger_move(stage, 580.0 * scale, 110.0 * scale, finger: 2)
+  tab.cancel_touch()
+  wait(1500ms)
+  expect place_of(tab, "Red magnet") == (220, 110) and place_of(tab, "Blue magnet") == (580, 110)
+  expect mood(tab) == "Astonished"
+
+  drag(tab, "Red magnet", 100, 300)
+  expect place_of(tab, "Red magnet") == (100, 300)
+}
+
+test "the arrow keys move a magnet" {
+  tab = open_page()
+  for key in ["right", "right", "right", "left", "down", "down", "up"] {
+    tab.press_in("Red magnet", key)
+  }
+
+  expect place_of(tab, "Red magnet") == (100, 90)
 }

@@ -1,0 +1,49 @@
+// Steps and questions for the page tests. Positions are in stage units.
+import test_tabs { BrowserTab, TestColor, css, open_blank_tab, wait }
+
+const canvas = ".stage canvas"
+
+// At 20 frames a second the liquid still keeps time, and a test has a third as much to draw.
+pub fn open_page(address: Str = "/", browser: Str = "tab") -> BrowserTab {
+  tab = open_blank_tab(browser: browser)
+  tab.visit(address)
+  tab.set_frame_rate(20)
+  wait(200ms)
+  tab
+}
+
+pub fn pixels_per_unit(tab: BrowserTab) -> F64 { tab.bounding_box(css(canvas)).width / 800.0 }
+
+pub fn color_at(tab: BrowserTab, x: F64, y: F64) -> TestColor {
+  scale = pixels_per_unit(tab)
+  tab.color_at(css(canvas), x * scale, y * scale)
+}
+
+// This tries a few pixels, since any one of them may be a highlight.
+pub fn is_liquid_at(tab: BrowserTab, x: F64, y: F64) -> Bool {
+  [0.0, 3.0, -3.0].any(offset => color_at(tab, x + offset, y + offset).r < 40)
+}
+
+pub fn is_eye_white_at(tab: BrowserTab, x: F64, y: F64) -> Bool { color_at(tab, x, y).b > 230 }
+
+// The middle of a magnet's handle, to the nearest ten units.
+pub fn place_of(tab: BrowserTab, magnet: Str) -> (Int, Int) {
+  (stage, handle) = (tab.bounding_box(css(canvas)), tab.bounding_box(magnet))
+  x = (handle.x + handle.width / 2.0 - stage.x) * 80.0 / stage.width
+  y = (handle.y + handle.height / 2.0 - stage.y) * 80.0 / stage.width
+  (10 * x.round().to_int_clamped(), 10 * y.round().to_int_clamped())
+}
+
+pub fn move_pointer(tab: BrowserTab, x: F64, y: F64) {
+  scale = pixels_per_unit(tab)
+  tab.point_at(css(".stage"), x * scale, y * scale)
+}
+
+pub fn drag(tab: BrowserTab, magnet: Str, x: F64, y: F64) {
+  tab.hover(magnet)
+  tab.pointer_down()
+  move_pointer(tab, x, y)
+  tab.pointer_up()
+}
+
+pub fn mood(tab: BrowserTab) -> Text { tab.texts(css("figcaption strong")).join("") }

@@ -1,0 +1,53 @@
+// The scene that's on the page, and all that can change it.
+import ./rules/forces { Skin }
+import ./rules/liquid { step_seconds }
+import ./rules/magnets { Color }
+import ./rules/mood as moods
+import ./rules/reading
+import ./rules/scenes { Scene }
+import ./rules/stage { Point }
+
+// The liquid has settled this long after the last change, and the page stops working on it.
+const seconds_to_settle = 10.0
+
+pub var scene = Scene {}
+var seconds_awake = seconds_to_settle
+var seconds_owed = 0.0
+
+pub live face = reading.of(@scene.liquid.drops)
+pub live mood = moods.of(@face)
+
+// Lets time pass, and says whether anything may have moved.
+pub fn advance(seconds: F64) -> Bool {
+  if @seconds_awake <= 0.0 { return false }
+  @seconds_awake -= seconds
+  @seconds_owed += seconds
+  while @seconds_owed >= step_seconds {
+    @scene.step()
+    @seconds_owed -= step_seconds
+  }
+
+  true
+}
+
+fn stir() { @seconds_awake = seconds_to_settle }
+
+pub fn lead(color: Color, spot: Point) {
+  stir()
+  @scene.magnets.lead(color, spot)
+}
+
+pub fn set_gap(color: Color, gap: Int) {
+  stir()
+  @scene.magnets.set_gap(color, gap)
+}
+
+pub fn lift_or_lower(color: Color) {
+  stir()
+  @scene.magnets.lift_or_lower(color)
+}
+
+pub fn set_skin(skin: Skin) {
+  stir()
+  @scene.skin = skin
+}
