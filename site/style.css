@@ -74,6 +74,25 @@ main > header p { margin: 0.35rem 0 0 }
   .handle:hover:not(:active) { box-shadow: inset 0 0 0 2px #fffb }
 }
 
+.controls { grid-area: controls; display: grid; align-content: start; gap: 0.9rem }
+.controls section { display: grid; gap: 0.5rem; padding-top: 0.75rem; border-top: 1px solid #8884 }
+.controls h2 { margin: 0; font-size: 1rem }
+.hint { margin: 0; font-size: 0.8rem; opacity: 0.75 }
+
+.distances { display: grid; grid-template-columns: 1fr 1fr; gap: 0.25rem 1.25rem }
+.distances label { gap: 0 }
+.distances span { display: flex; justify-content: space-between; align-items: baseline }
+.distances input { width: 100%; min-width: 0; accent-color: var(--enamel) }
+.magnet-red { --enamel: #dd4436 }
+.magnet-blue { --enamel: #3577d4 }
+.magnet-yellow { --enamel: #b98408 }
+.magnet-green { --enamel: #2f9e63 }
+
+.census dl { display: grid; grid-template-columns: 4fr 4fr 3fr 2fr; gap: 0.25rem; margin: 0 }
+.census dt { font-size: 0.8rem }
+.census dd { margin: 0; white-space: nowrap; font-variant-numeric: tabular-nums }
+.census dt + dd { font-size: 1.15rem; font-weight: 600; line-height: 1.2 }
+
 @media (max-width: 38rem), (max-aspect-ratio: 1) {
   main { grid-template: "title" "portrait" "controls" / minmax(0, 44rem); padding: 0.75rem }
   h1 { font-size: 1.4rem }

@@ -1,5 +1,6 @@
 import site
 import ./play
+import ./views/controls { Census, Distances }
 import ./views/picture { Picture }
 
 const config = site.Config { base: "./", wasm: ["site/src/paint/gloss"] }
@@ -16,5 +17,9 @@ view Page() {
         <strong role="status">{play.mood.label}</strong><q>{play.mood.remark}</q>
       </figcaption>
     </figure>
+    <div class="controls">
+      <Distances/>
+      <Census/>
+    </div>
   </main>
 }

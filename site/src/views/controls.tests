@@ -1,0 +1,60 @@
+import test_tabs { css, wait }
+import ../helpers { drag, is_liquid_at, mood, open_page }
+
+with test_tabs
+
+test "the slider, the wheel, the keys and a tap all set the distance" {
+  tab = open_page()
+  tab.type("Blue distance", "40")
+  expect tab.texts(css(".distances small")) == ["100 mm", "40 mm", "100 mm", "100 mm"]
+  for _ in 0..4 { tab.scroll_by("Blue magnet", 0.0, 10.0) }
+
+  expect tab.value("Blue distance") == "42"
+  for key in ["=", "=", "-"] { tab.press_in("Blue magnet", key) }
+
+  expect tab.value("Blue distance") == "37"
+  tab.tap("Blue magnet")
+  expect tab.value("Blue distance") == "100"
+  tab.right_click("Blue magnet")
+  tab.press_in("Blue magnet", "enter")
+  expect tab.value("Blue distance") == "20"
+}
+
+test "the census follows a brow up the forehead and off the head" {
+  tab = open_page()
+  expect tab.texts(css(".census h2")) == ["600 drops in 3 pools"]
+  expect tab.texts(css(".census dt + dd")) == ["180", "180", "240", "0"]
+  expect tab.texts(css(".census .hint")) == ["0 mm, 0°", "0 mm, 0°"]
+
+  // On sticky skin the brow gathers right on the magnet's spot, 82 units above its groove.
+  tab.click("Liquid stays where you drop it")
+  drag(tab, "Red magnet", 220, 110)
+  wait(2s)
+  expect tab.texts(css(".census .hint"))[0].starts_with("+27 mm")
+
+  for x in [160.0, 100.0, 40.0] {
+    drag(tab, "Red magnet", x, 70)
+    wait(700ms)
+  }
+
+  expect tab.texts(css(".census dt + dd")) == ["0", "180", "240", "180"]
+
+  // The magnet tugged the other brow a little on its way, and sticky skin keeps that.
+  expect tab.texts(css(".census .hint")) == ["missing", "0 mm, -1°"]
+}
+
+test "liquid stays where it's dropped until the switch is turned off" {
+  tab = open_page()
+  tab.click("Liquid stays where you drop it")
+  drag(tab, "Blue magnet", 580, 110)
+  wait(1500ms)
+  tab.click("Blue magnet")
+  drag(tab, "Blue magnet", 750, 300)
+
+  // This is long enough for the page to stop working on the liquid.
+  wait(11s)
+  expect mood(tab) == "Skeptical" and is_liquid_at(tab, 524, 215)
+  tab.click("Liquid stays where you drop it")
+  wait(2s)
+  expect mood(tab) == "Deadpan" and not is_liquid_at(tab, 524, 215)
+}
