@@ -9,7 +9,7 @@
   --ink: #2b1d19;
 }
 
-body { background: var(--wall) }
+html, body { background: var(--wall) }
 
 /* The portrait takes what the window's height allows, and the controls stand beside it. */
 main {
@@ -77,16 +77,24 @@ main > header p { margin: 0.35rem 0 0 }
 .controls { grid-area: controls; display: grid; align-content: start; gap: 0.9rem }
 .controls section { display: grid; gap: 0.5rem; padding-top: 0.75rem; border-top: 1px solid #8884 }
 .controls h2 { margin: 0; font-size: 1rem }
+.controls :where(button:not(.primary, .plain)) { background: light-dark(var(--paper), #303a3b); box-shadow: 0 0 0 1px #8883 }
+.controls :where(button:not(.primary, .plain)):hover { box-shadow: 0 0 0 1px #888 }
 .hint { margin: 0; font-size: 0.8rem; opacity: 0.75 }
 
 .distances { display: grid; grid-template-columns: 1fr 1fr; gap: 0.25rem 1.25rem }
 .distances label { gap: 0 }
-.distances span { display: flex; justify-content: space-between; align-items: baseline }
-.distances input { width: 100%; min-width: 0; accent-color: var(--enamel) }
+.distances span { display: flex; gap: 0.4em; align-items: baseline }
+.distances input { width: 100%; min-width: 0 }
+.distances span::before { content: ""; width: 0.7em; height: 0.7em; border-radius: 50%; background: var(--enamel) }
+.distances small { margin-left: auto }
 .magnet-red { --enamel: #dd4436 }
 .magnet-blue { --enamel: #3577d4 }
 .magnet-yellow { --enamel: #b98408 }
 .magnet-green { --enamel: #2f9e63 }
+
+.tricks { display: flex; flex-wrap: wrap; gap: 0.35rem }
+.tricks button { border-radius: 1rem }
+.tricks [aria-current=true] { background: light-dark(#17151a, #f3ebdd); color: var(--wall) }
 
 .census dl { display: grid; grid-template-columns: 4fr 4fr 3fr 2fr; gap: 0.25rem; margin: 0 }
 .census dt { font-size: 0.8rem }

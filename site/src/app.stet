@@ -1,9 +1,12 @@
 import site
 import ./play
-import ./views/controls { Census, Distances }
+import ./rules/tricks
+import ./views/controls { Census, Distances, Tricks }
 import ./views/picture { Picture }
 
 const config = site.Config { base: "./", wasm: ["site/src/paint/gloss"] }
+
+task begin { play.perform(tricks.opening) }
 
 view Page() {
   <main>
@@ -19,6 +22,7 @@ view Page() {
     </figure>
     <div class="controls">
       <Distances/>
+      <Tricks/>
       <Census/>
     </div>
   </main>

@@ -1,6 +1,7 @@
 import test_tabs { css, wait }
 import ./helpers {
-  drag, is_eye_white_at, is_liquid_at, mood, move_pointer, open_page, pixels_per_unit, place_of,
+  drag, is_eye_white_at, is_liquid_at, mood, move_pointer, open_at, open_page, pixels_per_unit,
+  place_of,
 }
 
 with test_tabs
@@ -69,4 +70,10 @@ test "the arrow keys move a magnet" {
   }
 
   expect place_of(tab, "Red magnet") == (100, 90)
+}
+
+test "the page opens by raising one eyebrow" {
+  tab = open_at("/")
+  wait(2s)
+  expect mood(tab) == "Skeptical"
 }

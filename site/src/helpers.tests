@@ -4,11 +4,19 @@ import test_tabs { BrowserTab, TestColor, css, open_blank_tab, wait }
 const canvas = ".stage canvas"
 
 // At 20 frames a second the liquid still keeps time, and a test has a third as much to draw.
-pub fn open_page(address: Str = "/", browser: Str = "tab") -> BrowserTab {
+pub fn open_at(address: Str, browser: Str = "tab") -> BrowserTab {
   tab = open_blank_tab(browser: browser)
   tab.visit(address)
   tab.set_frame_rate(20)
   wait(200ms)
+  tab
+}
+
+// The page with a straight face, and every magnet in its corner.
+pub fn open_page() -> BrowserTab {
+  tab = open_at("/")
+  tab.click("Deadpan")
+  wait(800ms)
   tab
 }
 

@@ -6,11 +6,13 @@ import ./rules/mood as moods
 import ./rules/reading
 import ./rules/scenes { Scene }
 import ./rules/stage { Point }
+import ./rules/tricks { Performance, Trick }
 
 // The liquid has settled this long after the last change, and the page stops working on it.
 const seconds_to_settle = 10.0
 
 pub var scene = Scene {}
+var performance: Performance? = none
 var seconds_awake = seconds_to_settle
 var seconds_owed = 0.0
 
@@ -22,6 +24,7 @@ pub fn advance(seconds: F64) -> Bool {
   if @seconds_awake <= 0.0 { return false }
   @seconds_awake -= seconds
   @seconds_owed += seconds
+  continue_trick(seconds)
   while @seconds_owed >= step_seconds {
     @scene.step()
     @seconds_owed -= step_seconds
@@ -30,7 +33,23 @@ pub fn advance(seconds: F64) -> Bool {
   true
 }
 
-fn stir() { @seconds_awake = seconds_to_settle }
+fn continue_trick(seconds: F64) {
+  var current = @performance else return
+  current.advance(edit @scene, seconds)
+  @performance = if current.is_over() { none } else { current }
+  @seconds_awake = seconds_to_settle
+}
+
+// Whatever the player does wakes the liquid, and ends any trick.
+pub fn stir() {
+  @seconds_awake = seconds_to_settle
+  @performance = none
+}
+
+pub fn perform(trick: Trick) {
+  set_skin(:slick)
+  @performance = Performance(trick, @scene.magnets)
+}
 
 pub fn lead(color: Color, spot: Point) {
   stir()

@@ -26,6 +26,15 @@ pub fn Liquid.at(points: [Point]) -> Liquid? {
   Liquid { drops: points.map(stage.confined), velocities: List.filled(drop_count, point(0.0, 0.0)) }
 }
 
+// Whether every drop is in its groove, or nearly.
+pub fn Liquid.is_home(self) -> Bool {
+  for index, drop in @drops {
+    if (drop - seats[index]).length() > 45.0 { return false }
+  }
+
+  true
+}
+
 pub fn Liquid.step(edit self, magnets: Magnets, skin: Skin) {
   pairs = neighbors.touching(@drops)
   pushes = forces.between(@drops, @velocities, pairs)

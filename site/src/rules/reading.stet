@@ -102,7 +102,9 @@ fn measure(drops: [Point], groove: [Point]) -> Feature? {
   if drops.size < smallest_feature { return none }
   lift = (middle_of(groove).y - middle_of(drops).y) / units_per_millimeter
   slant = degrees_uphill(drops) - degrees_uphill(groove)
-  Feature { lift: lift.round().to_int_clamped(), slant: slant.round().to_int_clamped() }
+
+  // Only whole degrees count, since liquid at rest is about half a degree off its groove.
+  Feature { lift: lift.round().to_int_clamped(), slant: slant.trunc().to_int_clamped() }
 }
 
 fn middle_of(drops: [Point]) -> Point {

@@ -1,6 +1,7 @@
 import ../play
 import ../rules/magnets { Color, farthest_gap, nearest_gap }
 import ../rules/reading { Feature }
+import ../rules/tricks
 
 pub view Distances() {
   <section>
@@ -70,4 +71,17 @@ view Brow(label: Str, drops: Int, brow: Feature?) {
 
 fn signed(number: Int) -> Text {
   if number > 0 { "+{number}" } else { "{number}" }
+}
+
+pub view Tricks() {
+  <section>
+    <h2>"Show me how"</h2>
+    <div class="tricks">
+      for trick in tricks.all key trick.mood {
+        <button class="small" aria-current={play.mood == trick.mood} on.click={play.perform(trick)}>
+          {trick.mood.label}
+        </button>
+      }
+    </div>
+  </section>
 }

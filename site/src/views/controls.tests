@@ -38,9 +38,7 @@ test "the census follows a brow up the forehead and off the head" {
   }
 
   expect tab.texts(css(".census dt + dd")) == ["0", "180", "240", "180"]
-
-  // The magnet tugged the other brow a little on its way, and sticky skin keeps that.
-  expect tab.texts(css(".census .hint")) == ["missing", "0 mm, -1°"]
+  expect tab.texts(css(".census .hint")) == ["missing", "0 mm, 0°"]
 }
 
 test "liquid stays where it's dropped until the switch is turned off" {
@@ -57,4 +55,24 @@ test "liquid stays where it's dropped until the switch is turned off" {
   tab.click("Liquid stays where you drop it")
   wait(2s)
   expect mood(tab) == "Deadpan" and not is_liquid_at(tab, 524, 215)
+}
+
+test "a trick leads the magnets, even on sticky skin, and its button lights when it has worked" {
+  tab = open_page()
+  tab.click("Liquid stays where you drop it")
+  tab.click("Bereft")
+  expect tab.texts(css("[aria-current=true]")) == ["Deadpan"]
+  wait(3500ms)
+  expect tab.texts(css("[aria-current=true]")) == ["Bereft"]
+  expect is_liquid_at(tab, 100, 215) and is_liquid_at(tab, 700, 215)
+  expect not tab.is_checked("Liquid stays where you drop it")
+}
+
+test "taking a magnet stops a trick" {
+  tab = open_page()
+  tab.click("Bereft")
+  wait(300ms)
+  tab.type("Red distance", "90")
+  wait(2s)
+  expect tab.value("Red distance") == "90" and mood(tab) == "Deadpan"
 }

@@ -30,6 +30,7 @@ pub view Handle(color: Color) {
 
   fn grab(event: PointerEvent) {
     if event.button != 0 { return }
+    play.stir()
     @pointers.press(in_window(event))
     @wanted = @magnet.spot
     @held.push(color)
@@ -42,6 +43,7 @@ pub view Handle(color: Color) {
   }
 
   fn let_go() {
+    play.stir()
     if @pointers.count() == 0 { @held.retain(it => it != color) }
   }
 
