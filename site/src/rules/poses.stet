@@ -1,0 +1,71 @@
+// A pose is a scene and a caption. It's saved and shared as a code, which is safe in a link.
+//
+// The code is the base64 of these bytes: a version, the skin, a point and a gap for each magnet, a
+// point for each drop, and the caption. A point is two 12-bit counts of quarter units.
+import codec
+import ./liquid { Liquid, drop_count }
+import ./magnets { Color, Magnets }
+import ./scenes { Scene }
+import ./stage { Point, point }
+
+// With a blank caption, the man says what his mood suggests.
+pub data Pose { scene: Scene, caption: Text }
+
+pub const longest_caption = 60
+const most_caption_bytes = 4 * longest_caption
+
+const version = 1
+const magnets_start = 2
+const drops_start = magnets_start + 4 * 4
+const caption_start = drops_start + 3 * drop_count
+
+pub fn Pose.code(self) -> Text {
+  var bytes: List<u8> = [version, if @scene.skin == :sticky { 1 } else { 0 }]
+  for magnet in @scene.magnets.all {
+    bytes.extend(packed(magnet.spot))
+    bytes.push(u8(magnet.gap))
+  }
+
+  for drop in @scene.liquid.drops { bytes.extend(packed(drop)) }
+
+  bytes.extend(@caption.first_bytes(most_caption_bytes))
+  codec.base64_url(bytes)
+}
+
+// Anyone can write a code, so this trusts nothing in it.
+pub fn Pose.from_code(code: Str) -> Pose? {
+  claim if result is some(pose) { pose.scene.liquid.drops.size == 600 }
+
+  bytes = try codec.from_base64_exact(code, codec.base64_url_safe)
+  if not (0 <= bytes.size - caption_start <= most_caption_bytes) { return none }
+  if bytes[0] != version { return none }
+  scene = Scene {
+    liquid: try Liquid.at(List.filled_by(drop_count, i => unpacked(bytes[drops_start + 3 * i..]))),
+    magnets: magnets_in(bytes[magnets_start..]),
+    skin: if bytes[1] == 1 { :sticky } else { :slick },
+  }
+
+  Pose { scene, caption: try bytes[caption_start..].utf8() }
+}
+
+fn magnets_in(bytes: [u8]) -> Magnets {
+  var found = Magnets()
+  for index, color in Color.all {
+    found.move(color, unpacked(bytes[4 * index..]))
+    found.set_gap(color, bytes[4 * index + 3])
+  }
+
+  found
+}
+
+fn packed(at: Point) -> [u8; 3] {
+  both = quarters(at.x) * 4096 + quarters(at.y)
+  [u8.wrap(both >> 16), u8.wrap(both >> 8), u8.wrap(both)]
+}
+
+fn quarters(units: F64) -> Int { (units * 4.0).round().to_int_clamped(0, 4095) }
+
+fn unpacked(bytes: [u8]) -> Point {
+  both = Int(bytes[0]) * 65536 + Int(bytes[1]) * 256 + Int(bytes[2])
+  point(F64(both / 4096), F64(both % 4096)) / 4.0
+}
