@@ -101,6 +101,36 @@ main > header p { margin: 0.35rem 0 0 }
 .census dd { margin: 0; white-space: nowrap; font-variant-numeric: tabular-nums }
 .census dt + dd { font-size: 1.15rem; font-weight: 600; line-height: 1.2 }
 
+.ways { display: flex; flex-wrap: wrap; gap: 0.4rem }
+.ways button { flex: 1 0 auto }
+
+.album {
+  display: grid;
+  grid-template-columns: repeat(auto-fill, minmax(5.25rem, 1fr));
+  gap: 0.6rem;
+  margin: 0.25rem 0 0;
+  padding: 0;
+  list-style: none;
+}
+
+.album li { position: relative; padding: 3px; background: var(--paper); box-shadow: 0 1px 3px #0004 }
+.album .plain, .album canvas { display: block; width: 100% }
+.album canvas { height: auto }
+.album .delete { position: absolute; top: -0.4rem; right: -0.4rem; border-radius: 50%; scale: 0.85 }
+
+.album small {
+  display: block;
+  overflow: hidden;
+  color: var(--ink);
+  font: italic 0.75rem / 1.7 var(--font-heading);
+  text-align: center;
+  text-overflow: ellipsis;
+  white-space: nowrap;
+}
+
+/* In their usual corner, toasts would cover the album. */
+.toasts { --toasts-inset: auto auto 1rem 1rem }
+
 @media (max-width: 38rem), (max-aspect-ratio: 1) {
   main { grid-template: "title" "portrait" "controls" / minmax(0, 44rem); padding: 0.75rem }
   h1 { font-size: 1.4rem }

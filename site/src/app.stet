@@ -1,7 +1,9 @@
 import site
+import widgets/toasts
 import ./play
 import ./rules/tricks
 import ./views/controls { Census, Distances, Tricks }
+import ./views/keeping { Keeping }
 import ./views/picture { Picture }
 
 const config = site.Config { base: "./", wasm: ["site/src/paint/gloss"] }
@@ -17,13 +19,15 @@ view Page() {
     <figure class="portrait">
       <Picture/>
       <figcaption>
-        <strong role="status">{play.mood.label}</strong><q>{play.mood.remark}</q>
+        <strong role="status">{play.mood.label}</strong><q>{play.words}</q>
       </figcaption>
     </figure>
     <div class="controls">
       <Distances/>
       <Tricks/>
       <Census/>
+      <Keeping/>
     </div>
+    <toasts.ToastList/>
   </main>
 }

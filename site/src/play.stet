@@ -3,6 +3,7 @@ import ./rules/forces { Skin }
 import ./rules/liquid { step_seconds }
 import ./rules/magnets { Color }
 import ./rules/mood as moods
+import ./rules/poses { Pose }
 import ./rules/reading
 import ./rules/scenes { Scene }
 import ./rules/stage { Point }
@@ -12,12 +13,14 @@ import ./rules/tricks { Performance, Trick }
 const seconds_to_settle = 10.0
 
 pub var scene = Scene {}
+pub var caption = ""
 var performance: Performance? = none
 var seconds_awake = seconds_to_settle
 var seconds_owed = 0.0
 
 pub live face = reading.of(@scene.liquid.drops)
 pub live mood = moods.of(@face)
+pub live words = poses.spoken(@caption, @mood)
 
 // Lets time pass, and says whether anything may have moved.
 pub fn advance(seconds: F64) -> Bool {
@@ -69,4 +72,14 @@ pub fn lift_or_lower(color: Color) {
 pub fn set_skin(skin: Skin) {
   stir()
   @scene.skin = skin
+}
+
+pub fn set_caption(text: Str) { @caption = text }
+
+pub fn pose() -> Pose { Pose { scene: @scene, caption: @caption } }
+
+pub fn restore(saved: Pose) {
+  stir()
+  @scene = saved.scene
+  @caption = saved.caption
 }

@@ -1,6 +1,7 @@
 // Puts the whole picture together.
 import browser
 import ../rules/magnets { Color }
+import ../rules/reading
 import ../rules/scenes { Scene }
 import ../rules/spikes
 import ../rules/stage
@@ -49,4 +50,10 @@ fn Easel.lay_liquid(self) {
   @pen.shadow_offset_y = (5.0 * @scale).round()
   @pen.draw_image(@liquid_layer.canvas, 0, 0)
   @pen.restore()
+}
+
+pub fn paint_still(canvas: HTMLCanvasElement, scene: Scene, pixels: Int) {
+  easel = Easel(canvas, pixels)
+  easel.shade_liquid(scene)
+  easel.paint(scene, Look.of(reading.of(scene.liquid.drops)))
 }

@@ -5,10 +5,11 @@
 import codec
 import ./liquid { Liquid, drop_count }
 import ./magnets { Color, Magnets }
+import ./mood as moods { Mood }
+import ./reading
 import ./scenes { Scene }
 import ./stage { Point, point }
 
-// With a blank caption, the man says what his mood suggests.
 pub data Pose { scene: Scene, caption: Text }
 
 pub const longest_caption = 60
@@ -18,6 +19,15 @@ const version = 1
 const magnets_start = 2
 const drops_start = magnets_start + 4 * 4
 const caption_start = drops_start + 3 * drop_count
+
+pub fn Pose.mood(self) -> Mood { moods.of(reading.of(@scene.liquid.drops)) }
+
+pub fn Pose.words(self) -> Text { spoken(@caption, @mood()) }
+
+// With a blank caption, the man says what his mood suggests.
+pub fn spoken(caption: Str, mood: Mood) -> Text {
+  if caption.is_blank() { mood.remark } else { caption.trim() }
+}
 
 pub fn Pose.code(self) -> Text {
   var bytes: List<u8> = [version, if @scene.skin == :sticky { 1 } else { 0 }]

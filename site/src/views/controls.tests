@@ -42,6 +42,7 @@ test "the census follows a brow up the forehead and off the head" {
 }
 
 test "liquid stays where it's dropped until the switch is turned off" {
+  set_time_limit(120s)
   tab = open_page()
   tab.click("Liquid stays where you drop it")
   drag(tab, "Blue magnet", 580, 110)

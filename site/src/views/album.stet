@@ -1,0 +1,66 @@
+// The poses that are saved in this browser.
+import browser
+import icons { Icon }
+import storage
+import widgets/toasts
+import ../paint/portrait
+import ../play
+import ../rules/poses { Pose }
+
+const thumbnail_pixels = 180
+
+// The poses' codes, newest first.
+live codes = storage.slot("poses", List<Text>(), shows_notice: false)
+
+pub fn save() {
+  if put_at(0, play.pose().code()) { toasts.show("Pose saved.", kind: :success, duration: 2s) }
+}
+
+// A pose that's already in the album moves, and isn't added twice.
+fn put_at(place: Int, code: Text) -> Bool {
+  @codes.change(all => {
+    all.retain(other => other != code)
+    all.insert(min(place, all.size), code)
+  })
+
+  if @codes.has_failed {
+    toasts.show("This browser wouldn't save the pose.", kind: :error)
+  }
+
+  not @codes.has_failed
+}
+
+action delete(code: Text) {
+  overlap if running
+
+  place = @codes.value.find(code) else return
+  @codes.change(all => all.retain(other => other != code))
+  if await toasts.show_with_button("Pose deleted.", "Undo") { _ = put_at(place, code) }
+}
+
+pub view Album() {
+  if @codes.value.is_empty() { <p class="hint">"Poses that you save are kept here."</p> }
+  <ul class="album" aria-label="Saved poses" tabindex="-1">
+    for code in @codes.value { <Snapshot code={code}/> }
+  </ul>
+}
+
+view Snapshot(code: Str) {
+  live saved = Pose.from_code(code)
+
+  if @saved is some(pose) {
+    name = "{pose.mood().label}: {pose.words()}"
+    <li>
+      <button class="plain" aria-label="Restore {name}" on.click={play.restore(pose)}>
+        <canvas
+          aria-hidden="true"
+          on.mount={portrait.paint_still(element, pose.scene, thumbnail_pixels)}
+        ></canvas>
+        <small>{pose.words()}</small>
+      </button>
+      <button class="icon small delete" aria-label="Delete {name}" on.click={delete(code)}>
+        <Icon name={icons.x}/>
+      </button>
+    </li>
+  }
+}

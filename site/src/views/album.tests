@@ -1,0 +1,59 @@
+import test_tabs { BrowserTab, css, wait }
+import ../helpers { drag, is_liquid_at, mood, open_page, place_of }
+
+with test_tabs
+
+fn save_as(tab: BrowserTab, caption: Str) {
+  tab.type("Caption", caption)
+  tab.click("Save pose")
+}
+
+fn captions(tab: BrowserTab) -> List<Text> { tab.texts(css(".album small")) }
+
+test "a saved pose outlasts a reload, and comes back with its liquid, magnets and caption" {
+  tab = open_page()
+  expect tab.is_visible("Poses that you save are kept here.")
+  drag(tab, "Red magnet", 220, 110)
+  wait(1s)
+  save_as(tab, "Really?")
+  tab.reload()
+
+  thumbnail = css(".album canvas")
+  scale = tab.bounding_box(thumbnail).width / 800.0
+  expect tab.color_at(thumbnail, 300.0 * scale, 305.0 * scale).r > 200
+  expect tab.color_at(thumbnail, 500.0 * scale, 305.0 * scale).r < 60
+
+  tab.click("Restore Skeptical: Really?")
+  wait(1s)
+  expect mood(tab) == "Skeptical" and tab.texts(css("q")) == ["Really?"]
+  expect place_of(tab, "Red magnet") == (220, 110) and is_liquid_at(tab, 276, 225)
+  expect tab.texts(css(".distances small")) == ["20 mm", "100 mm", "100 mm", "100 mm"]
+}
+
+test "Undo puts a deleted pose back in its place" {
+  tab = open_page()
+  for caption in ["One", "Two", " "] { save_as(tab, caption) }
+
+  tab.press_in("Delete Deadpan: Two", "enter")
+  expect captions(tab) == ["This is my excited face.", "One"]
+  tab.click("Undo")
+  expect captions(tab) == ["This is my excited face.", "Two", "One"]
+}
+
+test "two tabs save to one album" {
+  (first, second) = (open_page(), open_page())
+  save_as(first, "One")
+  save_as(second, "Two")
+  expect captions(first) == ["Two", "One"] and captions(second) == ["Two", "One"]
+}
+
+test "the page doesn't claim to have saved when the browser is full" {
+  tab = open_page()
+  tab.set_storage_full(true)
+  save_as(tab, "One")
+  expect tab.is_visible("This browser wouldn't save the pose.")
+    and not tab.is_visible("Pose saved.")
+  tab.set_storage_full(false)
+  save_as(tab, "Two")
+  expect tab.is_visible("Pose saved.")
+}

@@ -1,0 +1,24 @@
+// The ways to keep a pose.
+import icons { Icon }
+import ../play
+import ../rules/poses { longest_caption }
+import ./album { Album }
+
+pub view Keeping() {
+  <section>
+    <h2>"Keep this face"</h2>
+    <input
+      aria-label="Caption"
+      placeholder="Put words in his mouth"
+      maxlength={longest_caption}
+      value={play.caption}
+      on.input={play.set_caption(value)}
+    />
+    <div class="ways">
+      <button class="primary" on.click={album.save()}>
+        <Icon name={icons.bookmark}/>"Save pose"
+      </button>
+    </div>
+    <Album/>
+  </section>
+}
