@@ -1,14 +1,19 @@
+import router
 import site
 import widgets/toasts
 import ./play
-import ./rules/tricks
+import ./sharing
 import ./views/controls { Census, Distances, Tricks }
 import ./views/keeping { Keeping }
 import ./views/picture { Picture }
 
 const config = site.Config { base: "./", wasm: ["site/src/paint/gloss"] }
 
-task begin { play.perform(tricks.opening) }
+task follow_address {
+  restart on router.fragment()
+
+  sharing.open_link(router.fragment())
+}
 
 view Page() {
   <main>

@@ -2,6 +2,7 @@
 import icons { Icon }
 import ../play
 import ../rules/poses { longest_caption }
+import ../sharing
 import ./album { Album }
 
 pub view Keeping() {
@@ -18,6 +19,8 @@ pub view Keeping() {
       <button class="primary" on.click={album.save()}>
         <Icon name={icons.bookmark}/>"Save pose"
       </button>
+      <button on.click={sharing.download_photo()}><Icon name={icons.camera}/>"Photo"</button>
+      <button on.click={sharing.copy_link()}><Icon name={icons.link}/>"Copy link"</button>
     </div>
     <Album/>
   </section>
