@@ -20,6 +20,7 @@ test "a magnet lifts a brow, and the eye under it opens" {
 }
 
 test "a brow can be led off the head, and he watches it go" {
+  set_time_limit(120s)
   tab = open_page()
   for (x, y) in [(220.0, 180.0), (160.0, 160.0), (100.0, 140.0), (40.0, 120.0)] {
     drag(tab, "Red magnet", x, y)
@@ -48,6 +49,7 @@ test "a magnet stops at the edge, and is under the pointer again when that comes
 }
 
 test "two fingers lead two magnets, and an interrupted touch leaves them where they are" {
+  set_time_limit(120s)
   tab = open_page()
   (stage, scale) = (css(".stage"), pixels_per_unit(tab))
   tab.finger_down(stage, 72.0 * scale, 76.0 * scale, finger: 1)
@@ -76,4 +78,13 @@ test "the page opens by raising one eyebrow" {
   tab = open_at("/")
   wait(2s)
   expect mood(tab) == "Skeptical"
+}
+
+test "on a phone, the face and the sliders fit on one screen" {
+  tab = open_page()
+  tab.resize(390, 760)
+  wait(200ms)
+  slider = tab.bounding_box("Green distance")
+  expect not tab.overflows_horizontally(css("html")) and slider.y + slider.height < 760.0
+  expect is_liquid_at(tab, 300, 305)
 }

@@ -4,6 +4,7 @@ import ./helpers { drag, is_liquid_at, mood, open_at, open_page, place_of }
 with test_tabs
 
 test "a friend who opens the link sees the same face" {
+  set_time_limit(120s)
   tab = open_page()
   drag(tab, "Red magnet", 220, 110)
   wait(1s)

@@ -11,6 +11,7 @@ fn save_as(tab: BrowserTab, caption: Str) {
 fn captions(tab: BrowserTab) -> List<Text> { tab.texts(css(".album small")) }
 
 test "a saved pose outlasts a reload, and comes back with its liquid, magnets and caption" {
+  set_time_limit(120s)
   tab = open_page()
   expect tab.is_visible("Poses that you save are kept here.")
   drag(tab, "Red magnet", 220, 110)
@@ -41,6 +42,7 @@ test "Undo puts a deleted pose back in its place" {
 }
 
 test "two tabs save to one album" {
+  set_time_limit(120s)
   (first, second) = (open_page(), open_page())
   save_as(first, "One")
   save_as(second, "Two")

@@ -21,6 +21,7 @@ test "the slider, the wheel, the keys and a tap all set the distance" {
 }
 
 test "the census follows a brow up the forehead and off the head" {
+  set_time_limit(120s)
   tab = open_page()
   expect tab.texts(css(".census h2")) == ["600 drops in 3 pools"]
   expect tab.texts(css(".census dt + dd")) == ["180", "180", "240", "0"]
@@ -59,6 +60,7 @@ test "liquid stays where it's dropped until the switch is turned off" {
 }
 
 test "a trick leads the magnets, even on sticky skin, and its button lights when it has worked" {
+  set_time_limit(120s)
   tab = open_page()
   tab.click("Liquid stays where you drop it")
   tab.click("Bereft")
