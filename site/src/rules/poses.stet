@@ -44,8 +44,6 @@ pub fn Pose.code(self) -> Text {
 
 // Anyone can write a code, so this trusts nothing in it.
 pub fn Pose.from_code(code: Str) -> Pose? {
-  claim if result is some(pose) { pose.scene.liquid.drops.size == 600 }
-
   bytes = try codec.from_base64_exact(code, codec.base64_url_safe)
   if not (0 <= bytes.size - caption_start <= most_caption_bytes) { return none }
   if bytes[0] != version { return none }

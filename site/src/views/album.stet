@@ -1,6 +1,7 @@
 // The poses that are saved in this browser.
 import browser
 import icons { Icon }
+import json { Json }
 import storage
 import widgets/toasts
 import ../paint/portrait
@@ -10,7 +11,10 @@ import ../rules/poses { Pose }
 const thumbnail_pixels = 180
 
 // The poses' codes, newest first.
-live codes = storage.slot("poses", List<Text>(), shows_notice: false)
+data Kept { codes: List<Text> = [] }
+Kept is Json
+
+live kept = storage.slot("poses", Kept {}, shows_notice: false)
 
 pub fn save() {
   if put_at(0, play.pose().code()) { toasts.show("Pose saved.", kind: :success, duration: 2s) }
@@ -18,30 +22,30 @@ pub fn save() {
 
 // A pose that's already in the album moves, and isn't added twice.
 fn put_at(place: Int, code: Text) -> Bool {
-  @codes.change(all => {
-    all.retain(other => other != code)
-    all.insert(min(place, all.size), code)
+  @kept.change(it => {
+    it.codes.retain(other => other != code)
+    it.codes.insert(min(place, it.codes.size), code)
   })
 
-  if @codes.has_failed {
+  if @kept.has_failed {
     toasts.show("This browser wouldn't save the pose.", kind: :error)
   }
 
-  not @codes.has_failed
+  not @kept.has_failed
 }
 
 action delete(code: Text) {
   overlap if running
 
-  place = @codes.value.find(code) else return
-  @codes.change(all => all.retain(other => other != code))
+  place = @kept.value.codes.find(code) else return
+  @kept.change(it => it.codes.retain(other => other != code))
   if await toasts.show_with_button("Pose deleted.", "Undo") { _ = put_at(place, code) }
 }
 
 pub view Album() {
-  if @codes.value.is_empty() { <p class="hint">"Poses that you save are kept here."</p> }
+  if @kept.value.codes.is_empty() { <p class="hint">"Poses that you save are kept here."</p> }
   <ul class="album" aria-label="Saved poses" tabindex="-1">
-    for code in @codes.value { <Snapshot code={code}/> }
+    for code in @kept.value.codes { <Snapshot code={code}/> }
   </ul>
 }
 
