@@ -37,6 +37,18 @@ pub fn of(drops: [Point]) -> Reading {
   claim t.left_brow + t.right_brow + t.mustache + t.astray == drops.size
   claim t.left_brow >= 0 and t.right_brow >= 0 and t.mustache >= 0 and t.astray >= 0
 
+  // Each feature is counted and measured from the liquid in its own zone, and from no other.
+  spec found = pools.of(drops)
+  claim t.left_brow == lying_in(found, :left_forehead).size
+  claim t.right_brow == lying_in(found, :right_forehead).size
+  claim t.mustache == lying_in(found, :left_lip).size + lying_in(found, :right_lip).size
+  claim result.left_brow == measure(lying_in(found, :left_forehead), grooves.left_brow)
+  claim result.left_mustache == measure(lying_in(found, :left_lip), grooves.left_mustache)
+  claim result.right_brow
+    == measure(lying_in(found, :right_forehead).map(stage.mirrored), grooves.left_brow)
+  claim result.right_mustache
+    == measure(lying_in(found, :right_lip).map(stage.mirrored), grooves.left_mustache)
+
   all_pools = pools.of(drops)
   zones = sorted_into_zones(all_pools)
   Reading {
@@ -54,6 +66,15 @@ pub fn of(drops: [Point]) -> Reading {
       astray: zones.elsewhere.size,
     },
   }
+}
+
+// The drops in a zone, apart from specks.
+spec fn lying_in(all_pools: [pools.Pool], zone: Zone) -> [Point] {
+  all_pools.flat_map(pool => part_in(pool, pool.size, zone))
+}
+
+spec fn part_in(drops: [Point], pool_size: Int, zone: Zone) -> [Point] {
+  if pool_size < smallest_pool { [] } else { drops.filter(drop => head.zone_of(drop) == zone) }
 }
 
 fn fills(pool: [Point], zone: Zone) -> Bool {
@@ -75,6 +96,10 @@ spec fn drops_in(zones: Zones) -> Int {
 
 fn sorted_into_zones(all_pools: [pools.Pool]) -> Zones {
   claim drops_in(result) == all_pools.sum(it => it.size)
+  claim identical(result.left_forehead, lying_in(all_pools, :left_forehead))
+  claim identical(result.right_forehead, lying_in(all_pools, :right_forehead))
+  claim identical(result.left_lip, lying_in(all_pools, :left_lip))
+  claim identical(result.right_lip, lying_in(all_pools, :right_lip))
 
   var zones = Zones {}
   for pools_done, pool in all_pools {

@@ -47,3 +47,57 @@ test "a speck on the forehead doesn't tilt the brow" {
   found = of(grooves.seats + List.filled(5, point(390.0, 110.0)))
   expect found.left_brow == level and found.tally.astray == 5
 }
+
+test "each half of the mustache is measured from its own drops" {
+  left = with_moved(:left_lip, at => turned_clockwise(at, point(398.0, 540.0), 12.0))
+  expect left.left_mustache == Feature { lift: 4, slant: -10 } and left.right_mustache == level
+
+  right = with_moved(:right_lip, at => at + point(0.0, 30.0))
+  expect right.right_mustache == Feature { lift: -10, slant: 0 } and right.left_mustache == level
+
+  half_shaven = with_moved(:right_lip, at => at + point(250.0, 200.0))
+  expect half_shaven.right_mustache is none and half_shaven.left_mustache == level
+  expect half_shaven.tally == Tally { left_brow: 180, right_brow: 180, mustache: 120, astray: 120 }
+}
+
+// A straight row of drops, 80 units long, whose right end is tipped up by `degrees`.
+fn row(count: Size, middle: Point, degrees: F64 = 0.0) -> List<Point> {
+  along = point(degrees.to_radians().cos(), -degrees.to_radians().sin())
+  List.filled_by(count, i => middle + along * (80.0 * (F64(i) / F64(count - 1) - 0.5)))
+}
+
+type Nudge = Int where -15 <= it <= 15
+
+test "all four features follow their own height and slant" (nudges: [(Nudge, Nudge); 4]) {
+  // How high a brow's groove and half a mustache's are, and how steep in degrees.
+  grooves_at = [(point(300.0, 296.1), -0.8), (point(330.0, 548.9), 12.7)]
+  var drops = List<Point>()
+  for index, (lift, slant) in nudges {
+    (middle, steepness) = grooves_at[index / 2]
+    degrees = steepness + F64(slant) + if slant < 0 { -0.5 } else { 0.5 }
+    left = row(40, middle - point(0.0, 3.0 * F64(lift)), degrees: degrees)
+    drops.extend(if index % 2 == 0 { left } else { left.map(at => point(800.0 - at.x, at.y)) })
+  }
+
+  found = of(drops)
+  for index, it in [found.left_brow, found.right_brow, found.left_mustache, found.right_mustache] {
+    expect it == Feature { lift: nudges[index].0, slant: nudges[index].1 }
+  }
+}
+
+test "it takes 30 drops to make a feature or a runaway" {
+  for count in [29, 30] {
+    found = of(row(count, point(300.0, 200.0)) + row(count, point(100.0, 100.0)))
+    expect (found.left_brow is not none) == (count == 30)
+    expect found.runaways.size == if count == 30 { 1 } else { 0 }
+    expect found.tally == Tally { left_brow: count, right_brow: 0, mustache: 0, astray: count }
+  }
+}
+
+test "six drops are more than a speck" {
+  expect of(grooves.seats + List.filled(6, point(390.0, 110.0))).tally.left_brow == 186
+}
+
+test "a brow that only pokes across the middle hasn't met the other" {
+  expect not of(row(80, point(380.0, 200.0)) + row(80, point(520.0, 200.0))).brows_meet
+}
