@@ -34,6 +34,12 @@ pub fn parked(color: Color) -> Magnet {
 }
 
 pub type Magnets { pub readonly all: [Magnet; 4] }
+  // No drag, trick or forged link can put a magnet where the player can't get it back.
+  claim every color: Color { is_in_reach(color, @all[Int(color)].spot) }
+
+spec fn is_in_reach(color: Color, spot: Point) -> Bool {
+  stage.holds(spot) and stage.holds(spot + color.reach())
+}
 
 pub fn Magnets.new() -> Magnets {
   Magnets { all: [parked(:red), parked(:blue), parked(:yellow), parked(:green)] }
@@ -45,12 +51,20 @@ pub fn Magnets.horseshoe(self, color: Color) -> Point { @get(color).spot + color
 
 // Points a magnet at `spot`, or as near to it as leaves the magnet within the player's reach.
 pub fn Magnets.move(edit self, color: Color, spot: Point) {
-  reach = color.reach()
-  @all[Int(color)].spot = point(within_margin(spot.x, reach.x), within_margin(spot.y, reach.y))
+  @all[Int(color)].spot = nearest_in_reach(color, spot)
 }
 
+fn nearest_in_reach(color: Color, spot: Point) -> Point {
+  claim is_in_reach(color, result)
+
+  reach = color.reach()
+  point(within_margin(spot.x, reach.x), within_margin(spot.y, reach.y))
+}
+
+// Even a value that isn't a number ends up there.
 fn within_margin(value: F64, reach: F64) -> F64 {
-  min(max(value, margin - min(reach, 0.0)), stage.size - margin - max(reach, 0.0))
+  (low, high) = (margin - min(reach, 0.0), stage.size - margin - max(reach, 0.0))
+  if value > high { high } else if value > low { value } else { low }
 }
 
 // Moves a magnet by hand. One that's taken from its corner also comes down close, so that a

@@ -4,6 +4,12 @@ test "a magnet can't be dragged out of reach" (color: Color, x: i16, y: i16) {
   expect stage.holds(magnets.horseshoe(color)) and stage.holds(magnets.get(color).spot)
 }
 
+test "a magnet that's sent to no number stays on the stage" {
+  var magnets = Magnets()
+  magnets.move(:red, point(F64.nan(), 300.0))
+  expect magnets.get(:red).spot == point(96.0, 300.0)
+}
+
 test "a magnet comes down when it's taken from its corner, and only then" {
   var magnets = Magnets()
   magnets.lead(:blue, point(500.0, 300.0))

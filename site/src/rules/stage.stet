@@ -18,7 +18,9 @@ pub fn holds(at: Point) -> Bool { 0.0 < at.x < size and 0.0 < at.y < size }
 
 // The nearest point inside the rim. Even a point that isn't a number ends up there.
 pub fn confined(at: Point) -> Point {
+  claim 12.0 <= result.x <= 788.0 and 12.0 <= result.y <= 788.0
   claim holds(result)
+  claim if 12.0 <= at.x <= 788.0 and 12.0 <= at.y <= 788.0 { result == at }
 
   point(inside_rim(at.x), inside_rim(at.y))
 }
