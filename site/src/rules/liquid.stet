@@ -21,6 +21,7 @@ pub fn Liquid.new() -> Liquid { Liquid.at(seats) else panic("each drop has one s
 // Still liquid with a drop at each point, or none if that's the wrong amount.
 pub fn Liquid.at(points: [Point]) -> Liquid? {
   claim (result is none) == (points.size != drop_count)
+  claim if result is some(liquid) { identical(liquid.drops, points.map(stage.confined)) }
 
   if points.size != drop_count { return none }
   Liquid { drops: points.map(stage.confined), velocities: List.filled(drop_count, point(0.0, 0.0)) }
@@ -54,6 +55,9 @@ pub fn Liquid.step(edit self, magnets: Magnets, skin: Skin) {
 // Drops are all alike, so two that touch trade seats if that shortens their ways home. Otherwise
 // each would have to swim through the others to get back to the seat that it started in.
 fn Liquid.trade_seats(edit self, pairs: [Pair]) {
+  // A trade that copied one drop over another would keep the count, and still lose a drop.
+  claim is_permutation(@drops, old @drops)
+
   for pair in pairs {
     (a, b) = (pair.a, pair.b)
     if (@drops[a] - @drops[b]).dot(seats[a] - seats[b]) < 0.0 {

@@ -1,3 +1,5 @@
+import ./magnets { Color }
+
 fn flow(edit liquid: Liquid, magnets: Magnets, skin: Skin, seconds: Int) {
   for _ in 0..seconds * 180 { liquid.step(magnets, skin) }
 }
@@ -47,4 +49,41 @@ test "drops that start at one point spread out" {
   var liquid = Liquid.at(List.filled(drop_count, point(0.0, 0.0))) else panic("that's 600")
   flow(edit liquid, Magnets(), :sticky, 1)
   expect neighbors.touching(liquid.drops).size < 20 * drop_count
+}
+
+// Drops trade places in the list, so this compares them by rank along each axis.
+fn longest_jump(before: [Point], after: [Point]) -> F64 {
+  var longest = 0.0
+  for axis in 0..2 {
+    ranked = after.map(drop => drop.component(axis)).sorted()
+    for rank, from in before.map(drop => drop.component(axis)).sorted() {
+      longest = max(longest, (ranked[rank] - from).abs())
+    }
+  }
+
+  longest
+}
+
+// A drop that vanished and turned up elsewhere would keep the count at 600.
+test "no drop jumps, even under all four magnets" (x: u8, y: u8, skin: Skin) {
+  var liquid = Liquid(), magnets = Magnets()
+  for color in Color.all {
+    magnets.move(color, point(F64(x), F64(y)) * 1.5 + 200.0)
+    magnets.set_gap(color, 10)
+  }
+
+  for _ in 0..20 {
+    before = copy liquid.drops
+    liquid.step(magnets, skin)
+    expect longest_jump(before, liquid.drops) < 5.001
+  }
+}
+
+// The page stops working on the liquid after ten seconds, so any that was slower would freeze.
+test "liquid creeps home from any corner within ten seconds" {
+  corner = point(each(12.0, 644.0), each(12.0, 650.0))
+  spill = List.filled_by(drop_count, i => corner + point(F64(i % 25), F64(i / 25)) * 6.0)
+  var liquid = Liquid.at(spill) else panic("that's 600")
+  flow(edit liquid, Magnets(), :slick, 10)
+  expect farthest_from_its_seat(liquid) < 20.0
 }
