@@ -41,6 +41,26 @@ pub fn of(face: Reading) -> Mood {
     every brow in brows(face) { brow.slant < 0 }
   }
 
+  claim if result == :scheming {
+    every brow in brows(face) { brow.lift > 0 }
+  }
+
+  claim if result == :furious {
+    any brow in brows(face) { brow.lift <= 0 }
+  }
+
+  claim if result == :skeptical { brows(face) is [left, right] and left.lift != right.lift }
+  claim if result == :baffled { brows(face) is [left, right] and left.slant != right.slant }
+  claim if result == :single_minded { face.brows_meet }
+  claim if result == :shaven { face.left_mustache is none and face.right_mustache is none }
+  claim if result == :glum {
+    droop_of(face.left_mustache) + droop_of(face.right_mustache) > 0
+  }
+
+  claim if result == :delighted {
+    droop_of(face.left_mustache) + droop_of(face.right_mustache) < 0
+  }
+
   // He never keeps a straight face while a brow is plainly out of place.
   claim if result == :deadpan {
     every brow in brows(face) { -12 < brow.lift < 12 and -12 < brow.slant < 12 }
@@ -56,6 +76,8 @@ pub fn of(face: Reading) -> Mood {
 spec fn brows(face: Reading) -> [Feature] {
   if (face.left_brow, face.right_brow) is (some(left), some(right)) { [left, right] } else { [] }
 }
+
+spec fn droop_of(half: Feature?) -> Int { half?.slant else 0 }
 
 fn of_brows(left: Feature, right: Feature, do_meet: Bool) -> Mood? {
   (lowest, highest) = (min(left.lift, right.lift), max(left.lift, right.lift))
@@ -78,6 +100,39 @@ fn of_mustache(face: Reading) -> Mood {
   droop = (face.left_mustache?.slant else 0) + (face.right_mustache?.slant else 0)
   if droop >= 2 * clear_slant { return :glum }
   if droop <= -2 * clear_slant { :delighted } else { :deadpan }
+}
+
+// The claims above would allow a mood that never shows. These say what's enough for each.
+pub proof fn notices_the_brows(face: Reading, left: Feature, right: Feature) {
+  require face.left_brow == left and face.right_brow == right
+
+  spec is_level = left.slant.abs() < 6 and right.slant.abs() < 6
+  spec are_apart = not face.brows_meet
+  spec are_even = (left.lift - right.lift).abs() < 6
+  claim if left.slant >= 6 and right.slant >= 6 { of(face) == :worried }
+  claim if left.slant <= -6 and right.slant <= -6 { of(face) is :furious | :scheming }
+  claim if is_level and face.brows_meet { of(face) == :single_minded }
+  claim if is_level and are_apart and not are_even { of(face) == :skeptical }
+  claim if is_level and are_apart and are_even {
+    (of(face) == :astonished) == (left.lift >= 6 and right.lift >= 6)
+      and (of(face) == :weary) == (left.lift <= -6 and right.lift <= -6)
+  }
+
+  claim if are_apart and are_even and left.lift.abs() < 6 and left.slant > 3 and right.slant < -3 {
+    of(face) == :baffled
+  }
+}
+
+pub proof fn notices_the_mustache(face: Reading) {
+  require not face.brows_meet and brows(face).size == 2
+  require every brow in brows(face) { brow.lift.abs() <= 2 and brow.slant.abs() <= 3 }
+
+  spec droop = droop_of(face.left_mustache) + droop_of(face.right_mustache)
+  spec is_bare = face.left_mustache is none and face.right_mustache is none
+  claim (of(face) == :shaven) == is_bare
+  claim (of(face) == :glum) == (droop >= 12)
+  claim (of(face) == :delighted) == (droop <= -12)
+  claim (of(face) == :deadpan) == (not is_bare and -12 < droop < 12)
 }
 
 // A face in a mirror has the same mood.

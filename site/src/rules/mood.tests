@@ -3,7 +3,7 @@ import ./reading
 
 const resting = reading.of(grooves.seats)
 
-fn feature(lift: Int, slant: Int) -> Feature { Feature { lift, slant } }
+fn feature(lift: reading.Lift, slant: reading.Slant) -> Feature { Feature { lift, slant } }
 
 fn with_brows(left_brow: Feature?, right_brow: Feature?) -> Mood {
   of(Reading { ..resting, left_brow, right_brow })

@@ -13,7 +13,11 @@ const smallest_feature = 30
 
 // A brow or half a mustache, compared with its groove. `lift` is how far its middle has risen, in
 // millimeters. `slant` is in degrees, and is positive if the end by the nose has tipped up.
-pub data Feature { lift: Int, slant: Int }
+pub data Feature { lift: Lift, slant: Slant }
+
+// Nothing can move farther than the stage is high, or turn by more than half a circle.
+pub type Lift = Int where -267 <= it <= 267
+pub type Slant = Int where -180 <= it <= 180
 
 // The head is about 155 mm wide.
 const units_per_millimeter = 3.0
