@@ -1,4 +1,5 @@
 // How the eyes and the mouth answer the pools.
+import ./mood as moods
 import ./reading { Feature, Reading }
 
 // `openness` is in percent. `tilt` is the lid's slant, measured as a brow's is.
@@ -10,7 +11,8 @@ pub data Mouth { left_rise: Int, right_rise: Int, gape: Int }
 const resting_openness = 46
 
 pub fn eye_under(brow: Feature?) -> Eye {
-  claim 15 <= result.openness <= 100
+  claim 15 <= result.openness <= 100 and -26 <= result.tilt <= 26
+  claim if brow is none { result == Eye { openness: 100, tilt: 0 } }
   claim if brow is some(it) {
     (result.tilt > 0) == (it.slant > 0) and (result.tilt < 0) == (it.slant < 0)
   }
@@ -34,17 +36,47 @@ pub proof fn raising_a_brow_never_narrows_its_eye(low: Feature, high: Feature) {
 
 // The corners follow the mustache's tips, and the jaw drops only when both eyes are wide.
 pub fn mouth_of(face: Reading) -> Mouth {
+  // His mouth never contradicts the mood that's written under him.
+  spec left = result.left_rise
+  spec right = result.right_rise
+  claim if moods.of(face) == :delighted { left + right >= 0 and max(left, right) > 0 }
+  claim if moods.of(face) == :glum { left + right <= 0 and min(left, right) < 0 }
+
+  // Each corner answers its own side. It only rises with its tip, and always falls with it.
+  claim follows(left, face.left_mustache, face.left_brow)
+  claim follows(right, face.right_mustache, face.right_brow)
+
+  claim 0 <= result.gape <= 100
+  claim (result.gape > 0) == (is_startling(face.left_brow) and is_startling(face.right_brow))
+
   narrower = min(eye_under(face.left_brow).openness, eye_under(face.right_brow).openness)
+  is_delighted = moods.of(face) == :delighted
   Mouth {
-    left_rise: corner_rise(face.left_mustache, face.left_brow),
-    right_rise: corner_rise(face.right_mustache, face.right_brow),
+    left_rise: corner_rise(face.left_mustache, face.left_brow, is_delighted),
+    right_rise: corner_rise(face.right_mustache, face.right_brow, is_delighted),
     gape: max(0, narrower - 75) * 4,
   }
 }
 
-// A worried brow or a lowered one drags its corner down a little, too.
-fn corner_rise(mustache: Feature?, brow: Feature?) -> Int {
-  gloom = max(0, brow?.slant else 0) - 2 * min(0, brow?.lift else 0)
+spec fn follows(rise: Int, mustache: Feature?, brow: Feature?) -> Bool {
+  droop = mustache?.slant else 0
+  is_calm = (brow?.slant else 0) <= 0 and (brow?.lift else 0) >= 0
+  if droop > 0 {
+    rise < 0
+  } else if is_calm {
+    rise >= 0 and (rise > 0) == (droop < 0)
+  } else {
+    rise <= -droop
+  }
+}
+
+spec fn is_startling(brow: Feature?) -> Bool {
+  if brow is some(it) { it.lift >= 10 } else { true }
+}
+
+// A worried brow or a lowered one drags its corner down a little, too, unless he's delighted.
+fn corner_rise(mustache: Feature?, brow: Feature?, is_delighted: Bool) -> Int {
+  gloom = if is_delighted { 0 } else { max(0, brow?.slant else 0) - 2 * min(0, brow?.lift else 0) }
   (-(mustache?.slant else 0) - gloom).clamp(-18, 18)
 }
 

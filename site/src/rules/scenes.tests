@@ -1,4 +1,5 @@
-// The moods that no trick shows, found as a player would find them.
+// Faces that no trick shows, found as a player would find them.
+import ./expression
 import ./magnets { Color }
 import ./mood as moods { Mood }
 import ./reading
@@ -45,4 +46,18 @@ test "each mood that has no trick can be found with the magnets, and stays" {
   mood = hidden[each(0..hidden.size)]
   slip = each(point(0, 0), point(4, -4), point(-4, 4))
   expect moods_after(moves_for(mood), slip) == [mood, mood, mood, mood]
+}
+
+test "he smiles when he's delighted, even if the magnets drag his brows down a little" {
+  var scene = Scene {}
+  for move in [hold(:yellow, point(240, 420), 64), hold(:green, point(560, 420), 64)] {
+    scene.magnets.lead(move.color, move.to)
+    scene.magnets.set_gap(move.color, move.gap)
+  }
+
+  for _ in 0..4 * 180 { scene.step() }
+
+  face = reading.of(scene.liquid.drops)
+  expect moods.of(face) == :delighted and face.left_brow?.lift == -4
+  expect expression.mouth_of(face) == expression.Mouth { left_rise: 6, right_rise: 6, gape: 0 }
 }
