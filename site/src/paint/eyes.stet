@@ -1,7 +1,7 @@
 import browser
 import ../rules/stage { Point, point }
 import ./looks { EyeLook, Look, left_eye }
-import ./shapes { Pen, disc, fill, glow, ink, stroke }
+import ./shapes { Pen, disc, fill, glow, ink, stroke, turn_clockwise }
 
 // Both eyes are drawn about their own centers, with the nose to the right.
 const eyeball = "M-50 2 C-46 -50 46 -50 50 2 C46 44 -46 44 -50 2 Z"
@@ -43,8 +43,17 @@ fn paint_iris(pen: Pen, eye: EyeLook, flip: F64) {
 fn lid_height(eye: EyeLook) -> F64 { 33.0 - 78.0 * eye.openness }
 
 fn paint_lid(pen: Pen, eye: EyeLook) {
+  // The nose is to the right, so turning clockwise lowers the lid's inner end, as a stern brow
+  // does.
+  claim turn_clockwise.calls.size == 1
+  claim before turn_clockwise(_, radians) {
+    if 0.15 <= eye.openness <= 1.0 and 0.01 <= eye.tilt.abs() <= 1.0 {
+      radians != 0.0 and (radians > 0.0) == (eye.tilt < 0.0)
+    }
+  }
+
   pen.translate(0, lid_height(eye))
-  pen.rotate(-eye.tilt * stage.ease(0.0, 0.15, eye.openness))
+  turn_clockwise(pen, -eye.tilt * stage.ease(0.0, 0.15, eye.openness))
   stroke(pen, "rgb(74 42 34 / 0.16)", 10.0, "M-70 3 Q0 7 70 3")
   fill(pen, "#e3a07c", "M-70 -1 Q0 2 70 -1 V-110 H-70 Z")
   stroke(pen, ink, 5.0, "M-70 -1 Q0 2 70 -1")

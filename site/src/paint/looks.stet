@@ -1,6 +1,7 @@
 // The moving parts of the face as plain numbers, so that one look can melt into the next.
 import ../rules/expression
 import ../rules/head
+import ../rules/mood as moods
 import ../rules/reading { Feature, Reading }
 import ../rules/stage { Point, point }
 
@@ -16,6 +17,22 @@ pub Look is vector
 // Each eye watches the nearest pool that has run away. Failing that it watches the `distraction`,
 // and failing that it stares at the player.
 pub fn Look.of(face: Reading, distraction: Point? = none) -> Look {
+  // What the painter is given still answers the pools, each side its own.
+  claim answers(result.left, face.left_brow) and answers(result.right, face.right_brow)
+  claim result.left_rise == F64(expression.mouth_of(face).left_rise)
+  claim result.right_rise == F64(expression.mouth_of(face).right_rise)
+  claim (result.gape > 0.0) == (expression.mouth_of(face).gape > 0)
+
+  // He smiles when he's delighted, and frowns when he's glum.
+  spec rise = result.left_rise + result.right_rise
+  claim if moods.of(face) == :delighted {
+    rise >= 0.0 and (result.left_rise > 0.0 or result.right_rise > 0.0)
+  }
+
+  claim if moods.of(face) == :glum {
+    rise <= 0.0 and (result.left_rise < 0.0 or result.right_rise < 0.0)
+  }
+
   mouth = expression.mouth_of(face)
   Look {
     left: eye_look(left_eye, face.left_brow, face.runaways, distraction),
@@ -26,7 +43,21 @@ pub fn Look.of(face: Reading, distraction: Point? = none) -> Look {
   }
 }
 
+// An eye at rest is 0.46 open.
+spec fn answers(eye: EyeLook, brow: Feature?) -> Bool {
+  if brow is some(it) {
+    (eye.openness > 0.47) == (it.lift > 0)
+      and (eye.openness < 0.45) == (it.lift < 0)
+      and (eye.tilt > 0.0) == (it.slant > 0)
+      and (eye.tilt < 0.0) == (it.slant < 0)
+  } else {
+    eye.openness > 0.99 and eye.tilt == 0.0
+  }
+}
+
 fn eye_look(center: Point, brow: Feature?, runaways: [Point], distraction: Point?) -> EyeLook {
+  claim answers(result, brow)
+
   eye = expression.eye_under(brow)
   target = runaways.min_by(it => (it - center).length()) else distraction else center
   EyeLook {

@@ -27,6 +27,12 @@ pub fn Easel.new(canvas: HTMLCanvasElement, pixels: Int) -> Easel {
 }
 
 pub fn Easel.shade_liquid(self, scene: Scene) {
+  claim gloss.shade called
+  claim before gloss.shade(shaded, standing, _) {
+    identical(shaded, scene.liquid.drops)
+      and identical(standing, spikes.raised_by(scene.magnets, scene.liquid.drops))
+  }
+
   drops = scene.liquid.drops
   patch = gloss.shade(drops, spikes.raised_by(scene.magnets, drops), @scale)
   image = ImageData(Uint8ClampedArray(patch.pixels), patch.width, patch.height)

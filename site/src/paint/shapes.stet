@@ -13,6 +13,9 @@ pub fn pen_of(canvas: HTMLCanvasElement) -> Pen {
   canvas.get_context("2d") else panic("a canvas has a 2D context")
 }
 
+// Turns whatever is drawn next. A claim can name this, though not the pen's own method.
+pub fn turn_clockwise(pen: Pen, radians: F64) { pen.rotate(radians) }
+
 // `path` is written as it would be in SVG.
 pub fn fill(pen: Pen, color: Str, path: Str) {
   pen.fill_style = color
