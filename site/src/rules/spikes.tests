@@ -1,3 +1,5 @@
+import ./grooves
+
 const center = point(400.0, 400.0)
 
 // A square puddle, 300 units wide.
@@ -19,6 +21,16 @@ test "the first spike rises as the field passes the threshold" {
   expect raised_by(over_the_center([:red], 64), puddle).first()?.base == center
 }
 
+// At 50 mm the red magnet gives 13.7 mT at 60 units out, and 11.6 at 75. The others add about 1.7.
+test "spikes stand in full rings, as far out as the field is enough" {
+  spikes = raised_by(over_the_center([:red], 50), puddle)
+  in_ring = List.filled_by(6, ring => {
+    spikes.count(spike => (spike.base - center).length().is_near(15.0 * F64(ring), 0.01))
+  })
+
+  expect in_ring == [1, 6, 12, 18, 24, 0] and spikes.size == 61
+}
+
 test "a nearer magnet raises more spikes, and taller ones" {
   far = raised_by(over_the_center([:red], 50), puddle)
   near = raised_by(over_the_center([:red], 15), puddle)
@@ -35,4 +47,22 @@ test "two magnets raise what neither can alone, and don't double the rows" {
 test "dry skin has no spikes" {
   expect raised_by(over_the_center([:red], 10), []).is_empty()
   expect raised_by(over_the_center([:red], 10), [center]).map(spike => spike.base) == [center]
+}
+
+test "each magnet raises its own spikes, and leaves distant liquid flat" {
+  color = Color.all[each(0..4)]
+  far = point(400.0, 600.0)
+  expect raised_by(over_the_center([color], 10), [far, center]).map(it => it.base) == [center]
+}
+
+test "every spike has a height and a lean that can be drawn" (moves: [(u8, u8, u8); 4]) {
+  var magnets = Magnets()
+  for index, (x, y, gap) in moves {
+    magnets.move(Color.all[index], point(F64(x), F64(y)) * 2.0 + 200.0)
+    magnets.set_gap(Color.all[index], gap)
+  }
+
+  for spike in raised_by(magnets, grooves.seats) {
+    expect 0.0 < spike.height < 1.0 and spike.lean.length() < 64.0
+  }
 }
