@@ -1,5 +1,11 @@
 // Steps and questions for the page tests. Positions are in stage units.
 import test_tabs { BrowserTab, TestColor, css, open_blank_tab, wait }
+import ./rules/grooves
+import ./rules/head { Zone }
+import ./rules/liquid { Liquid }
+import ./rules/poses { Pose }
+import ./rules/scenes { Scene }
+import ./rules/stage { Point }
 
 const canvas = ".stage canvas"
 
@@ -17,6 +23,16 @@ pub fn open_page() -> BrowserTab {
   tab = open_at("/")
   tab.click("Deadpan")
   wait(800ms)
+  tab
+}
+
+// The page on sticky skin, with each drop put where `place` says, given its groove's zone and seat.
+pub fn open_posed(place: fn(Zone, Point) -> Point) -> BrowserTab {
+  drops = grooves.seats.map(seat => place(head.zone_of(seat), seat))
+  posed = Liquid.at(drops) else panic("there's a seat for each drop")
+  pose = Pose { scene: Scene { liquid: posed, skin: :sticky }, caption: "" }
+  tab = open_at("/#{pose.code()}")
+  wait(400ms)
   tab
 }
 
