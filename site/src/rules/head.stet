@@ -49,3 +49,20 @@ expect zone_of(point(300.0, 200.0)) == :left_forehead
 expect zone_of(point(500.0, 550.0)) == :right_lip
 expect zone_of(point(300.0, 420.0)) == :elsewhere
 expect zone_of(point(180.0, 120.0)) == :elsewhere
+
+test "the forehead ends at the eyes, and the lip runs from the nose to the chin" {
+  heights = [90.0, 96.0, 383.0, 385.0, 459.0, 461.0, 639.0, 641.0]
+  expect heights.map(y => zone_of(point(399.0, y))) == [
+    :elsewhere, :left_forehead, :left_forehead, :elsewhere, :elsewhere, :left_lip, :left_lip,
+    :elsewhere,
+  ]
+}
+
+test "the two sides of the face have the same zones" (x: u8, y: u8) {
+  left = point(F64(x) + 144.0, F64(y) * 3.0)
+  expect zone_of(stage.mirrored(left)) == match zone_of(left) {
+    :left_forehead => :right_forehead
+    :left_lip => :right_lip
+    else => :elsewhere
+  }
+}

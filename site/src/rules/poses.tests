@@ -27,3 +27,29 @@ test "a forged code can't put anything off the stage" {
   expect pose.scene.liquid.drops.all(stage.holds)
   expect Color.all.all(color => stage.holds(pose.scene.magnets.horseshoe(color)))
 }
+
+test "the longest caption reads back whole, in any script" {
+  caption = each("x", "é", "☕", "🧲").repeat(longest_caption)
+  expect Pose.from_code(Pose { scene: Scene {}, caption }.code())?.caption == caption
+}
+
+test "a caption is trimmed, and a blank one gives way to his own remark" {
+  expect spoken("  Oh. ", :glum) == "Oh."
+  expect spoken(" ", :glum) == "It was my last biscuit."
+}
+
+test "wherever the magnets and the liquid are, they read back" (
+  moves: [(u16, u16, u8); 4],
+  spills: [(u16, u16); 3],
+) {
+  drops = List.filled_by(drop_count, i => quarter_point(spills[i % 3].0, spills[i % 3].1))
+  var scene = Scene { liquid: Liquid.at(drops) else panic("that's all the drops") }
+  for index, (x, y, gap) in moves {
+    scene.magnets.move(Color.all[index], quarter_point(x, y))
+    scene.magnets.set_gap(Color.all[index], gap)
+  }
+
+  expect Pose.from_code(Pose { scene, caption: "" }.code())?.scene == scene
+}
+
+fn quarter_point(x: u16, y: u16) -> Point { point(F64(x % 3200), F64(y % 3200)) / 4.0 }

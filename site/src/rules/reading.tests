@@ -101,3 +101,7 @@ test "six drops are more than a speck" {
 test "a brow that only pokes across the middle hasn't met the other" {
   expect not of(row(80, point(380.0, 200.0)) + row(80, point(520.0, 200.0))).brows_meet
 }
+
+test "a large pool on one side of the forehead isn't two brows that meet" {
+  expect not of(row(300, point(each(300.0, 500.0), 200.0))).brows_meet
+}

@@ -31,6 +31,15 @@ test "spikes stand in full rings, as far out as the field is enough" {
   expect in_ring == [1, 6, 12, 18, 24, 0] and spikes.size == 61
 }
 
+// At its nearest, one magnet gives 14.3 mT at 105 units out. All four would reach past the rings.
+test "the rings go out as far as one magnet can raise spikes, and then on to 165 units" {
+  for (colors, reach) in [(Color.all[..1], 105.0), (Color.all[..], 165.0)] {
+    distances =
+      raised_by(over_the_center(colors, 10), puddle).map(it => (it.base - center).length())
+    expect (distances.max() else 0.0).is_near(reach, 0.01)
+  }
+}
+
 test "a nearer magnet raises more spikes, and taller ones" {
   far = raised_by(over_the_center([:red], 50), puddle)
   near = raised_by(over_the_center([:red], 15), puddle)
