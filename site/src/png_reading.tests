@@ -1,6 +1,6 @@
 // Reads the pixels of a PNG that a canvas has made, so that a test can look at a download.
-import cursor/low_bits { Reader }
 import test_tabs { TestColor }
+import cursor/low_bits { Reader }
 
 pub type Image { pub readonly width: Int, pub readonly height: Int, depth: Int, rows: List<u8> }
 

@@ -1,7 +1,7 @@
 // Reads the face back from the canvas's pixels.
 import math { tau }
 import test_tabs { BrowserTab, TestColor, wait }
-import ../helpers { color_at, drag, mood, open_page, open_posed }
+import ../helpers { color_at, drag, is_eye_white_at, is_liquid_at, mood, open_page, open_posed }
 import ../rules/stage { Point, point }
 
 with test_tabs
@@ -143,4 +143,58 @@ test "each magnet is drawn in its own color, where it's been put" {
   expect color_at(tab, 744.0, 45.0) == TestColor { r: 0x35, g: 0x77, b: 0xd4, a: 255 }
   expect color_at(tab, 56.0, 755.0) == TestColor { r: 0xf0, g: 0xb4, b: 0x29, a: 255 }
   expect color_at(tab, 713.0, 525.0) == TestColor { r: 0x2f, g: 0x9e, b: 0x63, a: 255 }
+}
+
+// Where the dark of a pupil is, from the middle of its wide open eye.
+fn pupil_of(tab: BrowserTab, eye: Point) -> Point {
+  places = List.filled_by(99, i => point(F64(i % 11 - 5), F64(i / 11 - 4)) * 6.0)
+  dark = places.filter(at => color_at(tab, eye.x + at.x, eye.y + at.y).r < 30)
+  if dark.is_empty() { panic("the eye has no pupil") }
+  point(dark.sum(at => at.x), dark.sum(at => at.y)) / F64(dark.size)
+}
+
+test "both eyes are drawn following the magnet that's held" {
+  set_time_limit(120s)
+  tab = open_with_brows_raised(60.0, 60.0)
+  eyes = [point(302.0, 384.0), point(498.0, 384.0)]
+  tab.hover("Green magnet")
+  tab.pointer_down()
+  wait(400ms)
+  expect eyes.map(eye => pupil_of(tab, eye)).all(at => at.x > 9.0 and at.y > 12.0)
+
+  tab.pointer_up()
+  tab.hover("Red magnet")
+  tab.pointer_down()
+  wait(400ms)
+  expect eyes.map(eye => pupil_of(tab, eye)).all(at => at.x < -9.0 and at.y < -6.0)
+}
+
+// This looks at every frame, since `becomes_true` can step right over a blink.
+fn blinks_within_six_seconds(tab: BrowserTab) -> Bool {
+  for _ in 0..120 {
+    wait(50ms)
+    if not is_eye_white_at(tab, 280, 368) { return true }
+  }
+
+  false
+}
+
+test "a page that has gone to rest outlasts a blink and a resize, and a key wakes it" {
+  set_time_limit(120s)
+  tab = open_with_brows_raised(60.0, 0.0)
+  drag(tab, "Blue magnet", 560, 95)
+  tab.type("Blue distance", "100")
+  wait(11s)
+  expect blinks_within_six_seconds(tab)
+  wait(1s)
+  expect is_eye_white_at(tab, 280, 368)
+
+  tab.resize(900, 600)
+  wait(100ms)
+  expect is_eye_white_at(tab, 280, 368) and is_liquid_at(tab, 300, 245)
+
+  expect not is_liquid_at(tab, 504, 200)
+  tab.press_in("Blue magnet", "enter")
+  wait(1s)
+  expect is_liquid_at(tab, 504, 200)
 }

@@ -1,5 +1,6 @@
 import test_tabs { BrowserTab, css, wait }
-import ../helpers { drag, is_liquid_at, mood, open_page, place_of }
+import ../helpers { drag, is_liquid_at, mood, open_page, open_posed, place_of }
+import ../rules/stage { point }
 
 with test_tabs
 
@@ -29,6 +30,24 @@ test "a saved pose outlasts a reload, and comes back with its liquid, magnets an
   expect mood(tab) == "Skeptical" and tab.texts(css("q")) == ["Really?"]
   expect place_of(tab, "Red magnet") == (220, 110) and is_liquid_at(tab, 276, 225)
   expect tab.texts(css(".distances small")) == ["20 mm", "100 mm", "100 mm", "100 mm"]
+}
+
+test "a restored pose leaves no trace of the liquid that it replaces" {
+  set_time_limit(120s)
+  save_as(open_page(), "Tidy")
+  tab = open_posed((zone, seat) => if zone == :left_forehead { seat + point(0, 420) } else { seat })
+
+  expect is_liquid_at(tab, 300, 722)
+  tab.click("Restore Deadpan: Tidy")
+  wait(100ms)
+  expect is_liquid_at(tab, 300, 305) and not is_liquid_at(tab, 300, 722)
+}
+
+test "a pose that's saved again moves to the front, and isn't kept twice" {
+  tab = open_page()
+  for caption in ["One", "Two", "One"] { save_as(tab, caption) }
+
+  expect captions(tab) == ["One", "Two"]
 }
 
 test "Undo puts a deleted pose back in its place" {

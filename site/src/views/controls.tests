@@ -1,5 +1,6 @@
 import test_tabs { css, wait }
-import ../helpers { drag, is_liquid_at, mood, open_page }
+import ../helpers { drag, is_liquid_at, mood, open_page, open_posed }
+import ../rules/stage { point }
 
 with test_tabs
 
@@ -40,6 +41,28 @@ test "the census follows a brow up the forehead and off the head" {
 
   expect tab.texts(css(".census dt + dd")) == ["0", "180", "240", "180"]
   expect tab.texts(css(".census .hint")) == ["missing", "0 mm, 0°"]
+}
+
+test "the census gives each brow its own height and slant" {
+  // The right brow's end by the nose tips up by 11°, and loses one of those as the liquid settles.
+  tab = open_posed((zone, seat) => match zone {
+    :left_forehead => seat - point(0.0, 30.0)
+    :right_forehead => seat + point(0.0, 15.0 + (seat.x - 504.0) * 0.2)
+    else => seat
+  })
+
+  expect tab.texts(css(".census .hint")) == ["+10 mm, 0°", "-5 mm, +10°"]
+}
+
+test "the page keeps working until liquid from a far corner has crept all the way home" {
+  set_time_limit(120s)
+  tab = open_posed((_, seat) => point(20.0, 640.0) + (seat - point(200.0, 260.0)) * 0.4)
+  expect mood(tab) == "Bereft"
+  tab.click("Liquid stays where you drop it")
+  wait(7s)
+  expect tab.texts(css(".census dt + dd")) == ["180", "180", "240", "0"]
+  expect mood(tab) == "Deadpan"
+  expect tab.texts(css(".census .hint")).all(it => it.starts_with("0 mm"))
 }
 
 test "liquid stays where it's dropped until the switch is turned off" {
