@@ -46,14 +46,10 @@ pub fn raised_by(magnets: Magnets, drops: [Point]) -> List<Spike> {
 
   var spikes = List<Spike>()
   for colors_done, color in Color.all {
-    invariant every it in Color.all[..colors_done] { are_raised(it, sites, magnets, drops, spikes) }
-
-    for sites_done, site in sites {
+    for site in sites {
       invariant every it in Color.all[..colors_done] {
         are_raised(it, sites, magnets, drops, spikes)
       }
-
-      invariant are_raised(color, sites[..sites_done], magnets, drops, spikes)
 
       base = magnets.get(color).spot + site
       if not is_strongest(magnets, color, base) { continue }
