@@ -20,23 +20,30 @@ It's written in Stet, whose pages are experimental. It has only been tried in Ch
 ## The rules
 
 **The liquid always adds up to 600 drops.**
-- Proved: there are always 600 drops, all on the stage, even in a pose that's read from a forged code. The pools' sizes add up to the number of drops, and so do the four counts that the page is given.
-- Only tested: how the drops move, which pool and count each belongs to, and that a saved pose reads back.
+- Proved: there are always 600 drops, all on the stage, even in a pose that's read from a forged code. Each drop is in exactly one pool, and drops that trade seats stay the same drops. The four counts that the page is given add up to 600, and a brow's or the mustache's is the number of drops in its zone, apart from specks.
+- Only tested: how the drops move, that none jumps, and that they creep home before the page goes to rest. So are which drops share a pool, where the zones' edges are, and that a saved pose reads back.
 
 **Spikes rise only where the local field beats surface tension and gravity.**
-- Proved: at every spike's base there is liquid, and the field's pressure is above that of surface tension and gravity. The field is too weak for that wherever all four magnets are a quarter of the stage away.
-- Only tested: the field's formula, the threshold of about 15 mT, that the rows do appear, and their height.
+- Proved: every spike has a drop within 2 mm of its base, and a field of over 15 mT there. Spikes do rise at each such place in the strongest magnet's rings, once the field is over 15.01 mT. These claims have their own formulas for the field and for wetness, apart from the code's. The field is too weak wherever all four magnets are a quarter of the stage away. The shader is handed just those spikes, and the scene's own drops.
+- Only tested: where the rings lie, the spikes' height and lean, and their pixels. A pool on the canvas bristles in a strong field, ripples just above the threshold, and lies flat just below it.
 
 **The face takes its expression from the pools' actual height and slant.** The code that measures them is given the drops, and nothing else.
-- Proved, from the measurements on: an eye widens exactly when its brow is up and narrows when it's down, and its lid tilts the brow's way. He's astonished or weary only with both brows up or down, and worried, furious or scheming only with both slanted that way. He's never deadpan with a brow missing, or 12 mm or 12° out of place. Swapping the sides doesn't change his mood.
-- Only tested: the measuring itself, the other moods, and where he looks.
+- Proved, about the measuring: each brow, and each half of the mustache, is measured from the drops in its own zone.
+- Proved, about his mood: none of the fourteen shows without its cause. For instance, he's astonished only with both brows up, and shaven only with no mustache. Each does show in its plain case, such as worried when both brows slant up by 6°, though furious and scheming share theirs. He's never deadpan with a brow missing, or 12 mm or 12° out of place. Swapping the sides doesn't change his mood.
+- Proved, about the look that's worked out for the painter: an eye widens exactly when its brow is up or gone, and narrows when it's down, and its lid tilts the brow's way. A corner of the mouth rises only with its own tip of the mustache, and always falls with it. When he's delighted a corner is up, and the other is no farther down, and when he's glum it's the reverse. His jaw drops exactly when each brow is 10 mm up or gone.
+- Proved, about the painting: the pen is turned the way that a lid tilts, except in a blink or for less than a degree.
+- Only tested: the arithmetic of height and slant, whether the brows meet, where he looks, and that the magnets can reach all fourteen moods. So is the way from a look to the canvas, where tests read back each lid's height and tilt, the pupils, and the mouth's corners and jaw.
+- Checked at run time: a measured height or slant is within the range that the proofs cover.
 
-Nothing is proved about the drawing or the controls. Page tests use the controls, and read back the figures and some pixels of the brows and eyes.
+**A magnet can always be got back.**
+- Proved: its spot and the middle of its horseshoe stay on the stage, whatever a drag, a trick or a link asks for.
 
-The physics is a toy's. Magnets' strengths add, and never cancel. Gravity presses the liquid onto the face, so nothing drips. Spikes are placed in rings around each magnet, and don't emerge from the flow.
+Nothing else is proved about the drawing, and nothing about the controls, the album or the photo. Page tests use the controls and read back the figures. They also decode the downloaded photo, compare it with the page, and check where its caption lies, though not what it says. No test judges how handsome he is.
+
+The physics is a toy's. Magnets' strengths add, and never cancel. Gravity presses the liquid onto the face, so nothing drips. Spikes are placed in rings, out to 55 mm from each magnet, and don't emerge from the flow.
 
 ## The code
 
-In site/src, rules/ has the liquid, the field and the face, with no page in them. paint/ draws on the 2D canvas, and shades the liquid in Wasm. play.stet has the scene's state, and views/ has the controls.
+In site/src, rules/ has the liquid, the field and the face, with no page in them. paint/ draws on the 2D canvas, and shades the liquid in Wasm. play.stet has the scene's state, and views/ has the controls. png_reading.tests decodes the photo for its tests, since this copy of Stet has no PNG library.
 
 The page uses Stet's look, icons, toasts and gestures. It leaves out widgets/shortcuts, since its keys belong to the focused magnet, and extra/sortable, since the album is simply newest first.
