@@ -83,9 +83,12 @@ fn written_columns(card: Image) -> List<Int> {
   List.filled_by(card.width, x => Int(x)).filter(x => rows.any(y => card.color_at(x, y).r < 100))
 }
 
-test "the caption is written across the photo's foot, and a long one is squeezed to fit" {
+test "his remark or the caption is written on the photo's foot, and squeezed to fit" {
   set_time_limit(120s)
   tab = open_page()
+  remark = written_columns(take_photo(tab))
+  expect remark is [left, .., right] and 480 < right - left < 800
+
   tab.type("Caption", "Oh")
   short = written_columns(take_photo(tab))
   expect short is [first, .., last] and 540 < first < 620 and 660 < last < 740
