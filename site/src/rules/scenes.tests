@@ -61,3 +61,8 @@ test "he smiles when he's delighted, even if the magnets drag his brows down a l
   expect moods.of(face) == :delighted and face.left_brow?.lift == -4
   expect expression.mouth_of(face) == expression.Mouth { left_rise: 6, right_rise: 6, gape: 0 }
 }
+
+test "a brow that two magnets stand on end isn't level, and he notices" {
+  moves = [hold(:red, point(250, 240), 15), hold(:yellow, point(250, 350), 15)]
+  expect moods_after(moves, point(0, 0)) == [:baffled, :baffled, :baffled, :baffled]
+}
