@@ -105,3 +105,35 @@ test "a brow that only pokes across the middle hasn't met the other" {
 test "a large pool on one side of the forehead isn't two brows that meet" {
   expect not of(row(300, point(each(300.0, 500.0), 200.0))).brows_meet
 }
+
+// Five rows side by side, which are about as thick as a brow.
+fn bar(middle: Point, degrees: F64) -> List<Point> {
+  across = point(degrees.to_radians().sin(), degrees.to_radians().cos())
+  [-2.0, -1.0, 0.0, 1.0, 2.0].flat_map(
+    it => row(20, middle + across * (4.0 * it), degrees: degrees)
+  )
+}
+
+// A line that's turned by half a circle is the same line.
+fn degrees_between(a: F64, b: F64) -> F64 { ((a - b + 90.0).floor_mod(180.0) - 90.0).abs() }
+
+test "a feature's slant is the way that it lies, however far it's turned" {
+  degrees = F64(each(-90..91))
+  left = bar(point(300.0, 250.0), degrees) + bar(point(320.0, 550.0), degrees)
+  found = of(left + left.map(stage.mirrored))
+  for index, it in [found.left_brow, found.right_brow, found.left_mustache, found.right_mustache] {
+    groove_degrees = if index < 2 { -0.8 } else { 12.7 }
+    expect it is some(feature)
+      and degrees_between(F64(feature.slant) + groove_degrees, degrees) < 5.0
+  }
+}
+
+fn ball(middle: Point) -> List<Point> {
+  square = List.filled_by(625, i => point(F64(i % 25 - 12), F64(i / 25 - 12)) * 5.0)
+  square.filter(at => at.length() < 60.0).map(at => middle + at)
+}
+
+test "a round pool is level, even where the middle of the face cuts a tall slice from it" {
+  found = of(ball(point(400.0 + F64(each(-40..41)), 250.0)))
+  expect found.left_brow?.slant == 0 and found.right_brow?.slant == 0
+}
