@@ -28,11 +28,11 @@ It's written in Stet, whose pages are experimental. It has only been tried in Ch
 - Only tested: where the rings lie, the spikes' height and lean, and their pixels. A pool on the canvas bristles in a strong field, ripples just above the threshold, and lies flat just below it.
 
 **The face takes its expression from the pools' actual height and slant.** The code that measures them is given the drops, and nothing else.
-- Proved, about the measuring: each brow, and each half of the mustache, is measured from the drops in its own zone.
+- Proved, about the measuring: each brow, and each half of the mustache, is measured from the drops in its own zone. The rest of its pools only says whether it stands on end.
 - Proved, about his mood: none of the fourteen shows without its cause. For instance, he's astonished only with both brows up, and shaven only with no mustache. Each does show in its plain case, such as worried when both brows slant up by 6°, though furious and scheming share theirs. He's never deadpan with a brow missing, or 12 mm or 12° out of place. Swapping the sides doesn't change his mood.
 - Proved, about the look that's worked out for the painter: an eye widens exactly when its brow is up or gone, and narrows when it's down, and its lid tilts the brow's way. A corner of the mouth rises only with its own tip of the mustache, and always falls with it. When he's delighted a corner is up, and the other is no farther down, and when he's glum it's the reverse. His jaw drops exactly when each brow is 10 mm up or gone.
 - Proved, about the painting: the pen is turned the way that a lid tilts, except in a blink or for less than a degree.
-- Only tested: the arithmetic of height and slant, whether the brows meet, where he looks, and that the magnets can reach all fourteen moods. So is the way from a look to the canvas, where tests read back each lid's height and tilt, the pupils, and the mouth's corners and jaw.
+- Only tested: the arithmetic of height and slant, at every angle, whether the brows meet, where he looks, and that the magnets can reach all fourteen moods. So is the way from a look to the canvas, where tests read back each lid's height and tilt, the pupils, and the mouth's corners and jaw.
 - Checked at run time: a measured height or slant is within the range that the proofs cover.
 
 **A magnet can always be got back.**

@@ -41,25 +41,34 @@ pub fn of(drops: [Point]) -> Reading {
   claim t.left_brow + t.right_brow + t.mustache + t.astray == drops.size
   claim t.left_brow >= 0 and t.right_brow >= 0 and t.mustache >= 0 and t.astray >= 0
 
-  // Each feature is counted and measured from the liquid in its own zone, and from no other.
+  // Each feature is counted and measured from the liquid in its own zone. The rest of its pools
+  // only says whether it stands on end.
   spec found = pools.of(drops)
   claim t.left_brow == lying_in(found, :left_forehead).size
   claim t.right_brow == lying_in(found, :right_forehead).size
   claim t.mustache == lying_in(found, :left_lip).size + lying_in(found, :right_lip).size
-  claim result.left_brow == measure(lying_in(found, :left_forehead), grooves.left_brow)
-  claim result.left_mustache == measure(lying_in(found, :left_lip), grooves.left_mustache)
-  claim result.right_brow
-    == measure(lying_in(found, :right_forehead).map(stage.mirrored), grooves.left_brow)
-  claim result.right_mustache
-    == measure(lying_in(found, :right_lip).map(stage.mirrored), grooves.left_mustache)
+  claim result.left_brow == on_the_left(found, :left_forehead, grooves.left_brow)
+  claim result.left_mustache == on_the_left(found, :left_lip, grooves.left_mustache)
+  claim result.right_brow == on_the_right(found, :right_forehead, grooves.left_brow)
+  claim result.right_mustache == on_the_right(found, :right_lip, grooves.left_mustache)
 
   all_pools = pools.of(drops)
   zones = sorted_into_zones(all_pools)
+  (right_forehead, right_lip) =
+    (zones.right_forehead.map(stage.mirrored), zones.right_lip.map(stage.mirrored))
   Reading {
-    left_brow: measure(zones.left_forehead, grooves.left_brow),
-    right_brow: measure(zones.right_forehead.map(stage.mirrored), grooves.left_brow),
-    left_mustache: measure(zones.left_lip, grooves.left_mustache),
-    right_mustache: measure(zones.right_lip.map(stage.mirrored), grooves.left_mustache),
+    left_brow: measure(
+      zones.left_forehead,
+      grooves.left_brow,
+      tallness_at(all_pools, :left_forehead),
+    ),
+    right_brow: measure(right_forehead, grooves.left_brow, tallness_at(all_pools, :right_forehead)),
+    left_mustache: measure(
+      zones.left_lip,
+      grooves.left_mustache,
+      tallness_at(all_pools, :left_lip),
+    ),
+    right_mustache: measure(right_lip, grooves.left_mustache, tallness_at(all_pools, :right_lip)),
     brows_meet: all_pools.any(pool => fills(pool, :left_forehead) and fills(pool, :right_forehead)),
     runaways: all_pools.filter(pool => fills(pool, :elsewhere)).map(pool => middle_of(pool)),
     pool_count: all_pools.size,
@@ -70,6 +79,14 @@ pub fn of(drops: [Point]) -> Reading {
       astray: zones.elsewhere.size,
     },
   }
+}
+
+spec fn on_the_left(all_pools: [pools.Pool], zone: Zone, groove: [Point]) -> Feature? {
+  measure(lying_in(all_pools, zone), groove, tallness_at(all_pools, zone))
+}
+
+spec fn on_the_right(all_pools: [pools.Pool], zone: Zone, groove: [Point]) -> Feature? {
+  measure(lying_in(all_pools, zone).map(stage.mirrored), groove, tallness_at(all_pools, zone))
 }
 
 // The drops in a zone, apart from specks.
@@ -127,10 +144,10 @@ fn sorted_into_zones(all_pools: [pools.Pool]) -> Zones {
 }
 
 // Both the drops and the groove are on the left of the face.
-fn measure(drops: [Point], groove: [Point]) -> Feature? {
+fn measure(drops: [Point], groove: [Point], pools_tallness: F64) -> Feature? {
   if drops.size < smallest_feature { return none }
   lift = (middle_of(groove).y - middle_of(drops).y) / units_per_millimeter
-  slant = degrees_uphill(drops) - degrees_uphill(groove)
+  slant = Spread.of(drops).degrees_uphill(pools_tallness) - Spread.of(groove).degrees_of_best_fit()
 
   // Only whole degrees count, since liquid at rest is about half a degree off its groove.
   Feature { lift: lift.round().to_int_clamped(), slant: slant.trunc().to_int_clamped() }
@@ -143,15 +160,47 @@ fn middle_of(drops: [Point]) -> Point {
   total / F64(drops.size)
 }
 
-// How steeply the line that best fits the drops rises to the right. A round pool is level.
-fn degrees_uphill(drops: [Point]) -> F64 {
+// How some drops lie about their middle. These are the sums of x², y² and -xy.
+data Spread { run: F64 = 0.0, height: F64 = 0.0, rise: F64 = 0.0 }
+
+fn Spread.of(drops: [Point]) -> Spread {
   middle = middle_of(drops)
-  var rise = 0.0, run = 0.0
+  var spread = Spread {}
   for drop in drops {
     offset = drop - middle
-    rise -= offset.x * offset.y
-    run += offset.x * offset.x
+    spread.run += offset.x * offset.x
+    spread.height += offset.y * offset.y
+    spread.rise -= offset.x * offset.y
   }
 
-  rise.atan2(run).to_degrees()
+  spread
+}
+
+// This is about 1 for a round pool, and 4 for one that's twice as tall as it's wide.
+fn Spread.tallness(self) -> F64 { @height / (@run + 1.0) }
+
+// The tallness of the whole pools that reach into a zone, whose edge may cut a tall slice from a
+// round one.
+fn tallness_at(all_pools: [pools.Pool], zone: Zone) -> F64 {
+  reaching = all_pools.filter(pool => {
+    pool.size >= smallest_pool and pool.any(drop => head.zone_of(drop) == zone)
+  })
+
+  Spread.of(reaching.flat_map(pool => pool)).tallness()
+}
+
+// How steeply the drops rise to the right.
+fn Spread.degrees_uphill(self, pools_tallness: F64) -> F64 {
+  on_end = stage.ease(1.5, 2.5, min(@tallness(), pools_tallness))
+  @degrees_of_best_fit() * (1.0 - on_end) + @degrees_of_long_axis() * on_end
+}
+
+// This rightly makes a round pool level, but it does the same to one that stands on end.
+fn Spread.degrees_of_best_fit(self) -> F64 { @rise.atan2(@run).to_degrees() }
+
+// This suits any long pool, but a round one has no axis. It runs from -85 to 95, so that an upright
+// pool's trembling doesn't swing it from one end to the other.
+fn Spread.degrees_of_long_axis(self) -> F64 {
+  degrees = (2.0 * @rise).atan2(@run - @height).to_degrees() / 2.0
+  if degrees < -85.0 { degrees + 180.0 } else { degrees }
 }

@@ -137,3 +137,8 @@ test "a round pool is level, even where the middle of the face cuts a tall slice
   found = of(ball(point(400.0 + F64(each(-40..41)), 250.0)))
   expect found.left_brow?.slant == 0 and found.right_brow?.slant == 0
 }
+
+test "an upright brow that trembles doesn't swing from one slant to its opposite" {
+  expect of(bar(point(300.0, 250.0), each(88.0, 90.0, 92.0))).left_brow is some(it)
+    and it.slant > 85
+}
