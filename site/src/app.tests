@@ -3,6 +3,9 @@ import ./helpers {
   drag, is_eye_white_at, is_liquid_at, mood, move_pointer, open_at, open_page, pixels_per_unit,
   place_of,
 }
+import ./rules/poses { Pose }
+import ./rules/scenes { Scene }
+import ./rules/stage { point }
 
 with test_tabs
 
@@ -77,6 +80,18 @@ test "the arrow keys move a magnet" {
 test "the page opens by raising one eyebrow" {
   tab = open_at("/")
   wait(2s)
+  expect mood(tab) == "Skeptical"
+}
+
+test "a brow that takes over ten seconds to creep to a magnet gets there" {
+  set_time_limit(120s)
+  var scene = Scene { skin: :sticky }
+  scene.magnets.move(:red, point(260, 170))
+  scene.magnets.set_gap(:red, 55)
+  tab = open_at("/#{Pose { scene, caption: "" }.code()}")
+  wait(10s)
+  expect mood(tab) == "Deadpan"
+  wait(5s)
   expect mood(tab) == "Skeptical"
 }
 
