@@ -6,16 +6,14 @@ import ./rules/mood as moods
 import ./rules/poses { Pose }
 import ./rules/reading
 import ./rules/scenes { Scene }
+import ./rules/settling { Watch }
 import ./rules/stage { Point }
 import ./rules/tricks { Performance, Trick }
-
-// The liquid has settled this long after the last change, and the page stops working on it.
-const seconds_to_settle = 10.0
 
 pub var scene = Scene {}
 pub var caption = ""
 var performance: Performance? = none
-var seconds_awake = seconds_to_settle
+var watch = Watch()
 var seconds_owed = 0.0
 
 pub live face = reading.of(@scene.liquid.drops)
@@ -24,8 +22,7 @@ pub live words = poses.spoken(@caption, @mood)
 
 // Lets time pass, and says whether anything may have moved.
 pub fn advance(seconds: F64) -> Bool {
-  if @seconds_awake <= 0.0 { return false }
-  @seconds_awake -= seconds
+  if @watch.has_settled() { return false }
   @seconds_owed += seconds
   continue_trick(seconds)
   while @seconds_owed >= step_seconds {
@@ -33,6 +30,7 @@ pub fn advance(seconds: F64) -> Bool {
     @seconds_owed -= step_seconds
   }
 
+  @watch.observe(@scene.liquid.drops, seconds)
   true
 }
 
@@ -40,12 +38,12 @@ fn continue_trick(seconds: F64) {
   var current = @performance else return
   current.advance(edit @scene, seconds)
   @performance = if current.is_over() { none } else { current }
-  @seconds_awake = seconds_to_settle
+  @watch.restart()
 }
 
 // Whatever the player does wakes the liquid, and ends any trick.
 pub fn stir() {
-  @seconds_awake = seconds_to_settle
+  @watch.restart()
   @performance = none
 }
 
