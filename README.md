@@ -21,7 +21,7 @@ It's written in Stet, whose pages are experimental. It has only been tried in Ch
 
 **The liquid always adds up to 600 drops.**
 - Proved: there are always 600 drops, all on the stage, even in a pose that's read from a forged code. Each drop is in exactly one pool, and drops that trade seats stay the same drops. The four counts that the page is given add up to 600, and a brow's or the mustache's is the number of drops in its zone, apart from specks.
-- Only tested: how the drops move, that none jumps, and that they creep home before the page goes to rest. So are which drops share a pool, where the zones' edges are, and that a saved pose reads back.
+- Only tested: how the drops move, that none jumps, that they creep home, and that the page goes to rest only once they've lain still for 20 seconds. So are which drops share a pool, where the zones' edges are, and that a saved pose reads back.
 
 **Spikes rise only where the local field beats surface tension and gravity.**
 - Proved: every spike has a drop within 2 mm of its base, and a field of over 15 mT there. Spikes do rise at each such place in the strongest magnet's rings, once the field is over 15.01 mT. These claims have their own formulas for the field and for wetness, apart from the code's. The field is too weak wherever all four magnets are a quarter of the stage away. The shader is handed just those spikes, and the scene's own drops.

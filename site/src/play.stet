@@ -13,7 +13,7 @@ import ./rules/tricks { Performance, Trick }
 pub var scene = Scene {}
 pub var caption = ""
 var performance: Performance? = none
-var watch = Watch()
+var watch = Watch(Scene {}.liquid.drops)
 var seconds_owed = 0.0
 
 pub live face = reading.of(@scene.liquid.drops)

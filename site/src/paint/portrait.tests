@@ -184,7 +184,7 @@ test "a page that has gone to rest outlasts a blink and a resize, and a key wake
   tab = open_with_brows_raised(60.0, 0.0)
   drag(tab, "Blue magnet", 560, 95)
   tab.type("Blue distance", "100")
-  wait(11s)
+  wait(26s)
   expect blinks_within_six_seconds(tab)
   wait(1s)
   expect is_eye_white_at(tab, 280, 368)

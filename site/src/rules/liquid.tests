@@ -79,7 +79,7 @@ test "no drop jumps, even under all four magnets" (x: u8, y: u8, skin: Skin) {
   }
 }
 
-// The page stops working on the liquid after ten seconds, so any that was slower would freeze.
+// A trick waits for the liquid to get home, so any that was slower would keep the player waiting.
 test "liquid creeps home from any corner within ten seconds" {
   corner = point(each(12.0, 644.0), each(12.0, 650.0))
   spill = List.filled_by(drop_count, i => corner + point(F64(i % 25), F64(i / 25)) * 6.0)

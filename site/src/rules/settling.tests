@@ -7,7 +7,7 @@ import ./stage { point }
 
 test "a brow that creeps any way, at a third of a millimeter a second, hasn't settled" (way: u8) {
   velocity = point(F64(way).cos(), F64(way).sin())
-  var watch = Watch()
+  var watch = Watch(grooves.seats)
   for second in 0..30 {
     drops = grooves.left_brow.map(seat => seat + velocity * F64(second))
     watch.observe(drops + grooves.seats[drops.size..], 1.0)
@@ -15,11 +15,10 @@ test "a brow that creeps any way, at a third of a millimeter a second, hasn't se
   }
 }
 
-test "liquid that only trembles and trades seats settles in ten seconds, and again after a touch" {
-  var watch = Watch()
-  watch.observe(grooves.seats, 0.0)
+test "liquid that only trembles and trades seats settles in 20 seconds, and again after a touch" {
+  var watch = Watch(grooves.seats)
   for _ in 0..2 {
-    for second in 0..10 {
+    for second in 0..20 {
       expect not watch.has_settled()
       watch.observe(grooves.seats.reversed().map(seat => seat + F64(second % 2)), 1.0)
     }
@@ -45,7 +44,7 @@ const slow_pulls: List<(Point, Int, Skin)> = [
 test "liquid that drips does settle, and waking it then doesn't change the face" {
   set_time_limit(120s)
   (spot, gap, skin) = slow_pulls[each(0..slow_pulls.size)]
-  var scene = Scene { skin }, watch = Watch()
+  var scene = Scene { skin }, watch = Watch(grooves.seats)
   scene.magnets.move(:red, spot)
   scene.magnets.set_gap(:red, gap)
   for _ in 0..60 {

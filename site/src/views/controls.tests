@@ -75,7 +75,7 @@ test "liquid stays where it's dropped until the switch is turned off" {
   drag(tab, "Blue magnet", 750, 300)
 
   // This is long enough for the page to stop working on the liquid.
-  wait(11s)
+  wait(26s)
   expect mood(tab) == "Skeptical" and is_liquid_at(tab, 524, 215)
   tab.click("Liquid stays where you drop it")
   wait(2s)
