@@ -24,6 +24,18 @@ test "a broken link says so, and loses no liquid" {
   expect tab.is_visible("600 drops in 3 pools")
 }
 
+test "a broken link that's pasted over a face leaves the face alone" {
+  tab = open_page()
+  tab.click("Liquid stays where you drop it")
+  drag(tab, "Red magnet", 220, 110)
+  wait(1s)
+  tab.visit("/#AQAg")
+  wait(1s)
+  expect tab.is_visible("That link's pose couldn't be read.")
+  expect place_of(tab, "Red magnet") == (220, 110) and is_liquid_at(tab, 276, 225)
+  expect tab.is_checked("Liquid stays where you drop it")
+}
+
 test "the photo is a PNG that's named for the mood" {
   tab = open_page()
   tab.click("Photo")
