@@ -29,6 +29,9 @@ pub action copy_link() {
 
 // `code` is what follows the # in the page's address.
 pub fn open_link(code: Str) {
+  // A new address mustn't cost the player their face, unless it has a pose to put in its place.
+  claim if Pose.from_code(code) is none { play.stir never called and play.set_caption never called }
+
   if Pose.from_code(code) is some(pose) { return play.restore(pose) }
   if not code.is_empty() {
     toasts.show("That link's pose couldn't be read.", kind: :warning)
