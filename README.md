@@ -38,6 +38,9 @@ It's written in Stet, whose pages are experimental. It has only been tried in Ch
 **A magnet can always be got back.**
 - Proved: its spot and the middle of its horseshoe stay on the stage, whatever a drag, a trick or a link asks for.
 
+**A broken link costs nothing.**
+- Proved: an address that has no readable pose asks for no change to the scene or the caption.
+
 Nothing else is proved about the drawing, and nothing about the controls, the album or the photo. Page tests use the controls and read back the figures. They also decode the downloaded photo, compare it with the page, and check where its caption lies, though not what it says. No test judges how handsome he is.
 
 The physics is a toy's. Magnets' strengths add, and never cancel. Gravity presses the liquid onto the face, so nothing drips. Spikes are placed in rings, out to 55 mm from each magnet, and don't emerge from the flow.

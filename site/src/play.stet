@@ -1,7 +1,7 @@
 // The scene that's on the page, and all that can change it.
 import ./rules/forces { Skin }
 import ./rules/liquid { step_seconds }
-import ./rules/magnets { Color }
+import ./rules/magnets { Color, Magnets }
 import ./rules/mood as moods
 import ./rules/poses { Pose }
 import ./rules/reading
@@ -12,7 +12,7 @@ import ./rules/tricks { Performance, Trick }
 
 pub var scene = Scene {}
 pub var caption = ""
-var performance: Performance? = none
+var performance: Performance? = Performance(tricks.opening, Magnets())
 var watch = Watch(Scene {}.liquid.drops)
 var seconds_owed = 0.0
 

@@ -4,7 +4,6 @@ import widgets/toasts
 import ./paint/photo
 import ./play
 import ./rules/poses { Pose }
-import ./rules/tricks
 
 pub action download_photo() {
   skip if running
@@ -36,6 +35,4 @@ pub fn open_link(code: Str) {
   if not code.is_empty() {
     toasts.show("That link's pose couldn't be read.", kind: :warning)
   }
-
-  play.perform(tricks.opening)
 }
