@@ -78,3 +78,15 @@ test "the page doesn't claim to have saved when the browser is full" {
   save_as(tab, "Two")
   expect tab.is_visible("Pose saved.")
 }
+
+const unsaved_warning =
+  "This browser hasn't saved the latest changes here. They'll go when the page does."
+
+test "a pose that the browser refused doesn't pass for saved once the toast has gone" {
+  set_time_limit(120s)
+  tab = open_page()
+  tab.set_storage_full(true)
+  save_as(tab, "One")
+  tab.click("Dismiss")
+  expect captions(tab) == ["One"] and tab.is_visible(unsaved_warning)
+}
