@@ -90,3 +90,32 @@ test "a pose that the browser refused doesn't pass for saved once the toast has 
   tab.click("Dismiss")
   expect captions(tab) == ["One"] and tab.is_visible(unsaved_warning)
 }
+
+type Change = saving | deleting | undoing
+
+// Makes a change to an album that has "Two" in it, and has just lost "One".
+fn make(tab: BrowserTab, change: Change) {
+  match change {
+    :saving => save_as(tab, "Three")
+    :deleting => tab.press_in("Delete Deadpan: Two", "enter")
+    :undoing => tab.click("Undo")
+  }
+}
+
+test "after any change, the album is what the next visit will find, or it says that it isn't" {
+  set_time_limit(120s)
+  tab = open_page()
+  for caption in ["One", "Two"] { save_as(tab, caption) }
+
+  tab.press_in("Delete Deadpan: One", "enter")
+  tab.set_storage_full(each(true, false))
+  make(tab, each(Change.all))
+  if each(false, true) {
+    tab.set_storage_full(false)
+    save_as(tab, "Four")
+  }
+
+  (shown, is_warned) = (captions(tab), tab.is_visible(unsaved_warning))
+  tab.reload()
+  expect is_warned == (captions(tab) != shown)
+}
