@@ -15,7 +15,7 @@ It's written in Stet, whose pages are experimental. It has only been tried in Ch
 - **Move it closer or farther** with its slider, the wheel, or `+` and `-`. A tap or Enter lifts it away or lowers it. A distant magnet bends a brow, and a near one tears it off.
 - Dropped liquid creeps home, unless you switch on **Liquid stays where you drop it**.
 - **Show me how** leads the magnets to nine of his fourteen moods. The rest are yours to find.
-- **Save pose** keeps the face and its caption in this browser. **Photo** downloads it, and **Copy link** puts the whole pose in an address for a friend.
+- **Save pose** keeps the face and its caption in this browser. If the browser refuses, the album warns until a save works. **Photo** downloads it, and **Copy link** puts the whole pose in an address for a friend.
 
 ## The rules
 

@@ -104,6 +104,8 @@ main > header p { margin: 0.35rem 0 0 }
 .ways { display: flex; flex-wrap: wrap; gap: 0.4rem }
 .ways button { flex: 1 0 auto }
 
+.unsaved { margin: 0; color: light-dark(#a8261a, #ff9d92); font-size: 0.9rem }
+
 .album {
   display: grid;
   grid-template-columns: repeat(auto-fill, minmax(5.25rem, 1fr));

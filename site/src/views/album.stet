@@ -43,6 +43,13 @@ action delete(code: Text) {
 }
 
 pub view Album() {
+  // A change that the browser refused still shows, and goes in with the next one that it takes.
+  if @kept.has_failed {
+    <p class="unsaved" role="alert">
+      "This browser hasn't saved the latest changes here. They'll go when the page does."
+    </p>
+  }
+
   if @kept.value.codes.is_empty() { <p class="hint">"Poses that you save are kept here."</p> }
   <ul class="album" aria-label="Saved poses" tabindex="-1">
     for code in @kept.value.codes { <Snapshot code={code}/> }

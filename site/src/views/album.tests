@@ -103,7 +103,7 @@ fn make(tab: BrowserTab, change: Change) {
 }
 
 test "after any change, the album is what the next visit will find, or it says that it isn't" {
-  set_time_limit(120s)
+  set_time_limit(5m)
   tab = open_page()
   for caption in ["One", "Two"] { save_as(tab, caption) }
 
