@@ -53,3 +53,15 @@ test "wherever the magnets and the liquid are, they read back" (
 }
 
 fn quarter_point(x: u16, y: u16) -> Point { point(F64(x % 3200), F64(y % 3200)) / 4.0 }
+
+// The page made this. Codes like it are in people's albums and links, so it has to go on reading.
+const sample: Str = embed "sample_pose.txt"
+
+test "a real code from the first version reads as the pose that it was made from" {
+  pose = Pose.from_code(sample) else panic("it's unreadable")
+  expect pose.caption == "Où sont-ils?" and pose.scene.skin == :sticky and pose.mood() == :robbed
+  expect pose.scene.magnets.all.map(magnet => Int(magnet.gap)) == [18, 35, 100, 100]
+  expect pose.scene.magnets.get(:red).spot == point(100.0, 215.0)
+  expect reading.of(pose.scene.liquid.drops).tally
+    == reading.Tally { left_brow: 0, right_brow: 31, mustache: 240, astray: 329 }
+}
