@@ -9,6 +9,18 @@ Gerald's eyebrows and mustache are ferrofluid. Lead them around with four magnet
 
 It's written in Stet, whose pages are experimental. It has only been tried in Chromium.
 
+## Open questions
+
+The spec doesn't settle these.
+
+- **May he grin while he's furious, worried or weary?** He can, since the brows name the mood and the mouth follows the mustache. Those moods could hold its corners down instead.
+- **How much liquid is a brow?** Any 30 drops on its side of the forehead are, out of the 180 that it starts with. So he can be deadpan with most of a brow torn off, or with a brow slid sideways. He could notice sooner.
+- **Should more of the mustache count?** Only its slant does, so he ignores its height, and can be deadpan with half of it gone. A half that's rolled into a ball is level, which counts as curling up.
+- **Should a restored pose hold still?** It goes on flowing, so one that was saved in mid-flight on slick skin soon changes. It could wait for the first touch.
+- **Should an unsaved face be kept?** A trick, a restored pose, a friend's link or a reload replaces it, with no Undo.
+- **Must a saved pose outlast a crash?** A browser that's killed can lose its last minute of saves. Stet has storage that doesn't, but people's albums would have to be moved to it.
+- **Should his eyes follow a magnet that the keys move?** They only follow one that's held by a pointer.
+
 ## Playing
 
 - **Drag a magnet,** with a mouse or several fingers, or focus it and use the arrow keys.
@@ -29,7 +41,7 @@ It's written in Stet, whose pages are experimental. It has only been tried in Ch
 
 **The face takes its expression from the pools' actual height and slant.** The code that measures them is given the drops, and nothing else.
 - Proved, about the measuring: each brow, and each half of the mustache, is measured from the drops in its own zone. The rest of its pools only says whether it stands on end.
-- Proved, about his mood: none of the fourteen shows without its cause. For instance, he's astonished only with both brows up, and shaven only with no mustache. Each does show in its plain case, such as worried when both brows slant up by 6°, though furious and scheming share theirs. He's never deadpan with a brow missing, or 12 mm or 12° out of place. Swapping the sides doesn't change his mood.
+- Proved, about his mood: none of the fourteen shows without its cause. For instance, he's astonished only with both brows up, and shaven only with no mustache. Each does show in its plain case, such as worried when both brows slant up by 6°, though furious and scheming share theirs. He's never deadpan with a brow missing, or measured as 12 mm high or low, or as slanting by 12°. Swapping the sides doesn't change his mood.
 - Proved, about the look that's worked out for the painter: an eye widens exactly when its brow is up or gone, and narrows when it's down, and its lid tilts the brow's way. A corner of the mouth rises only with its own tip of the mustache, and always falls with it. When he's delighted a corner is up, and the other is no farther down, and when he's glum it's the reverse. His jaw drops exactly when each brow is 10 mm up or gone.
 - Proved, about the painting: the pen is turned the way that a lid tilts, except in a blink or for less than a degree.
 - Only tested: the arithmetic of height and slant, at every angle, whether the brows meet, where he looks, and that the magnets can reach all fourteen moods. So is the way from a look to the canvas, where tests read back each lid's height and tilt, the pupils, and the mouth's corners and jaw.
@@ -43,7 +55,7 @@ It's written in Stet, whose pages are experimental. It has only been tried in Ch
 
 Nothing else is proved about the drawing, and nothing about the controls, the album or the photo. Page tests use the controls and read back the figures. They also decode the downloaded photo, compare it with the page, and check where its caption lies, though not what it says. No test judges how handsome he is.
 
-The physics is a toy's. Magnets' strengths add, and never cancel. Gravity presses the liquid onto the face, so nothing drips. Spikes are placed in rings, out to 55 mm from each magnet, and don't emerge from the flow.
+The physics is a toy's. Magnets' strengths add, and never cancel. A millimeter of a magnet's distance from the skin counts for a third of one across the face. Gravity presses the liquid onto the face, so nothing drips. Spikes are placed in rings, out to 55 mm from each magnet, and don't emerge from the flow.
 
 ## The code
 

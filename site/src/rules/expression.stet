@@ -36,7 +36,7 @@ pub proof fn raising_a_brow_never_narrows_its_eye(low: Feature, high: Feature) {
 
 // The corners follow the mustache's tips, and the jaw drops only when both eyes are wide.
 pub fn mouth_of(face: Reading) -> Mouth {
-  // His mouth never contradicts the mood that's written under him.
+  // His mouth never contradicts the two moods that the mustache decides.
   spec left = result.left_rise
   spec right = result.right_rise
   claim if moods.of(face) == :delighted { left + right >= 0 and max(left, right) > 0 }

@@ -61,7 +61,7 @@ pub fn of(face: Reading) -> Mood {
     droop_of(face.left_mustache) + droop_of(face.right_mustache) < 0
   }
 
-  // He never keeps a straight face while a brow is plainly out of place.
+  // He never keeps a straight face while a brow's height or slant is plainly off.
   claim if result == :deadpan {
     every brow in brows(face) { -12 < brow.lift < 12 and -12 < brow.slant < 12 }
   }
