@@ -9,25 +9,22 @@ Gerald's eyebrows and mustache are ferrofluid. Lead them around with four magnet
 
 It's written in Stet, whose pages are experimental. It has only been tried in Chromium.
 
-## Open questions
-
-The spec doesn't settle these.
-
-- **May he grin while he's furious, worried or weary?** He can, since the brows name the mood and the mouth follows the mustache. Those moods could hold its corners down instead.
-- **How much liquid is a brow?** Any 30 drops on its side of the forehead are, out of the 180 that it starts with. So he can be deadpan with most of a brow torn off, or with a brow slid sideways. He could notice sooner.
-- **Should more of the mustache count?** Only its slant does, so he ignores its height, and can be deadpan with half of it gone. A half that's rolled into a ball is level, which counts as curling up.
-- **Should a restored pose hold still?** It goes on flowing, so one that was saved in mid-flight on slick skin soon changes. It could wait for the first touch.
-- **Should an unsaved face be kept?** A trick, a restored pose, a friend's link or a reload replaces it, with no Undo.
-- **Must a saved pose outlast a crash?** A browser that's killed can lose its last minute of saves. Stet has storage that doesn't, but people's albums would have to be moved to it.
-- **Should his eyes follow a magnet that the keys move?** They only follow one that's held by a pointer.
-
 ## Playing
 
 - **Drag a magnet,** with a mouse or several fingers, or focus it and use the arrow keys.
 - **Move it closer or farther** with its slider, the wheel, or `+` and `-`. A tap or Enter lifts it away or lowers it. A distant magnet bends a brow, and a near one tears it off.
 - Dropped liquid creeps home, unless you switch on **Liquid stays where you drop it**.
+- A brow takes 90 drops, half of what it starts with, and with fewer it's missing. It takes 30 to make half a mustache, or a runaway pool for him to watch, and 30 on each side for the brows to meet.
+- His mouth follows his mustache, but he doesn't smile while he's furious, worried or weary. A corner that would have risen then stays at rest.
 - **Show me how** leads the magnets to nine of his fourteen moods. The rest are yours to find.
 - **Save pose** keeps the face and its caption in this browser. If the browser refuses, the album warns until a save works. **Photo** downloads it, and **Copy link** puts the whole pose in an address for a friend.
+
+## Limits
+
+- Only the mustache's slant counts, so he ignores its height, and can be deadpan with half of it gone. A half that's rolled into a ball is level, which counts as curling up.
+- An unsaved face has no Undo. A trick, a restored pose, a friend's link or a reload replaces it.
+- The album is in the browser's local storage, so a browser that's killed can lose its last minute of saves.
+- His eyes follow only a magnet that a pointer holds, and not one that the keys move.
 
 ## The rules
 
