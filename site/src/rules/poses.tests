@@ -59,9 +59,12 @@ const sample: Str = embed "sample_pose.txt"
 
 test "a real code from the first version reads as the pose that it was made from" {
   pose = Pose.from_code(sample) else panic("it's unreadable")
-  expect pose.caption == "Où sont-ils?" and pose.scene.skin == :sticky and pose.mood() == :robbed
+  expect pose.caption == "Où sont-ils?" and pose.scene.skin == :sticky
   expect pose.scene.magnets.all.map(magnet => Int(magnet.gap)) == [18, 35, 100, 100]
   expect pose.scene.magnets.get(:red).spot == point(100.0, 215.0)
   expect reading.of(pose.scene.liquid.drops).tally
     == reading.Tally { left_brow: 0, right_brow: 31, mustache: 240, astray: 329 }
+
+  // He was only robbed when this was saved, since 31 drops then made a brow.
+  expect pose.mood() == :bereft
 }

@@ -8,7 +8,10 @@ import ./stage { Point, point }
 // A smaller pool is a speck, which isn't part of any feature.
 const smallest_pool = 6
 
-// It takes this many drops to pass for a brow, or for half a mustache.
+// It takes half of a brow's drops to pass for one.
+const smallest_brow = 90
+
+// It takes this many to pass for half a mustache, or for a pool to fill a zone.
 const smallest_feature = 30
 
 // A brow or half a mustache, compared with its groove. `lift` is how far its middle has risen, in
@@ -41,16 +44,20 @@ pub fn of(drops: [Point]) -> Reading {
   claim t.left_brow + t.right_brow + t.mustache + t.astray == drops.size
   claim t.left_brow >= 0 and t.right_brow >= 0 and t.mustache >= 0 and t.astray >= 0
 
+  // A brow is missing exactly when the count that's shown for it is under 90.
+  claim (result.left_brow is none) == (t.left_brow < 90)
+  claim (result.right_brow is none) == (t.right_brow < 90)
+
   // Each feature is counted and measured from the liquid in its own zone. The rest of its pools
   // only says whether it stands on end.
   spec found = pools.of(drops)
   claim t.left_brow == lying_in(found, :left_forehead).size
   claim t.right_brow == lying_in(found, :right_forehead).size
   claim t.mustache == lying_in(found, :left_lip).size + lying_in(found, :right_lip).size
-  claim result.left_brow == on_the_left(found, :left_forehead, grooves.left_brow)
-  claim result.left_mustache == on_the_left(found, :left_lip, grooves.left_mustache)
-  claim result.right_brow == on_the_right(found, :right_forehead, grooves.left_brow)
-  claim result.right_mustache == on_the_right(found, :right_lip, grooves.left_mustache)
+  claim result.left_brow == on_the_left(found, :left_forehead, grooves.left_brow, 90)
+  claim result.left_mustache == on_the_left(found, :left_lip, grooves.left_mustache, 30)
+  claim result.right_brow == on_the_right(found, :right_forehead, grooves.left_brow, 90)
+  claim result.right_mustache == on_the_right(found, :right_lip, grooves.left_mustache, 30)
 
   all_pools = pools.of(drops)
   zones = sorted_into_zones(all_pools)
@@ -61,14 +68,26 @@ pub fn of(drops: [Point]) -> Reading {
       zones.left_forehead,
       grooves.left_brow,
       tallness_at(all_pools, :left_forehead),
+      smallest_brow,
     ),
-    right_brow: measure(right_forehead, grooves.left_brow, tallness_at(all_pools, :right_forehead)),
+    right_brow: measure(
+      right_forehead,
+      grooves.left_brow,
+      tallness_at(all_pools, :right_forehead),
+      smallest_brow,
+    ),
     left_mustache: measure(
       zones.left_lip,
       grooves.left_mustache,
       tallness_at(all_pools, :left_lip),
+      smallest_feature,
     ),
-    right_mustache: measure(right_lip, grooves.left_mustache, tallness_at(all_pools, :right_lip)),
+    right_mustache: measure(
+      right_lip,
+      grooves.left_mustache,
+      tallness_at(all_pools, :right_lip),
+      smallest_feature,
+    ),
     brows_meet: all_pools.any(pool => fills(pool, :left_forehead) and fills(pool, :right_forehead)),
     runaways: all_pools.filter(pool => fills(pool, :elsewhere)).map(pool => middle_of(pool)),
     pool_count: all_pools.size,
@@ -81,12 +100,22 @@ pub fn of(drops: [Point]) -> Reading {
   }
 }
 
-spec fn on_the_left(all_pools: [pools.Pool], zone: Zone, groove: [Point]) -> Feature? {
-  measure(lying_in(all_pools, zone), groove, tallness_at(all_pools, zone))
+spec fn on_the_left(all_pools: [pools.Pool], zone: Zone, groove: [Point], fewest: Int) -> Feature? {
+  measure(lying_in(all_pools, zone), groove, tallness_at(all_pools, zone), fewest)
 }
 
-spec fn on_the_right(all_pools: [pools.Pool], zone: Zone, groove: [Point]) -> Feature? {
-  measure(lying_in(all_pools, zone).map(stage.mirrored), groove, tallness_at(all_pools, zone))
+spec fn on_the_right(
+  all_pools: [pools.Pool],
+  zone: Zone,
+  groove: [Point],
+  fewest: Int,
+) -> Feature? {
+  measure(
+    lying_in(all_pools, zone).map(stage.mirrored),
+    groove,
+    tallness_at(all_pools, zone),
+    fewest,
+  )
 }
 
 // The drops in a zone, apart from specks.
@@ -144,8 +173,8 @@ fn sorted_into_zones(all_pools: [pools.Pool]) -> Zones {
 }
 
 // Both the drops and the groove are on the left of the face.
-fn measure(drops: [Point], groove: [Point], pools_tallness: F64) -> Feature? {
-  if drops.size < smallest_feature { return none }
+fn measure(drops: [Point], groove: [Point], pools_tallness: F64, fewest: Int) -> Feature? {
+  if drops.size < fewest { return none }
   lift = (middle_of(groove).y - middle_of(drops).y) / units_per_millimeter
   slant = Spread.of(drops).degrees_uphill(pools_tallness) - Spread.of(groove).degrees_of_best_fit()
 

@@ -75,7 +75,8 @@ test "all four features follow their own height and slant" (nudges: [(Nudge, Nud
   for index, (lift, slant) in nudges {
     (middle, steepness) = grooves_at[index / 2]
     degrees = steepness + F64(slant) + if slant < 0 { -0.5 } else { 0.5 }
-    left = row(40, middle - point(0.0, 3.0 * F64(lift)), degrees: degrees)
+    left =
+      row(if index < 2 { 90 } else { 40 }, middle - point(0.0, 3.0 * F64(lift)), degrees: degrees)
     drops.extend(if index % 2 == 0 { left } else { left.map(at => point(800.0 - at.x, at.y)) })
   }
 
@@ -85,12 +86,28 @@ test "all four features follow their own height and slant" (nudges: [(Nudge, Nud
   }
 }
 
-test "it takes 30 drops to make a feature or a runaway" {
+test "it takes 90 drops to make a brow" {
+  for count in [89, 90] {
+    found = of(row(count, point(300.0, 200.0)) + row(count, point(500.0, 200.0)))
+    expect (found.left_brow is not none) == (count == 90)
+    expect (found.right_brow is not none) == (count == 90)
+    expect found.tally == Tally { left_brow: count, right_brow: count, mustache: 0, astray: 0 }
+  }
+}
+
+test "it takes 30 drops to make half a mustache or a runaway" {
   for count in [29, 30] {
-    found = of(row(count, point(300.0, 200.0)) + row(count, point(100.0, 100.0)))
-    expect (found.left_brow is not none) == (count == 30)
+    found = of(row(count, point(300.0, 550.0)) + row(count, point(100.0, 100.0)))
+    expect (found.left_mustache is not none) == (count == 30)
     expect found.runaways.size == if count == 30 { 1 } else { 0 }
-    expect found.tally == Tally { left_brow: count, right_brow: 0, mustache: 0, astray: count }
+    expect found.tally == Tally { left_brow: 0, right_brow: 0, mustache: count, astray: count }
+  }
+}
+
+test "it takes 30 drops on each side for the brows to meet" {
+  for count in [29, 30] {
+    found = of(row(100, point(358.0, 200.0)) + row(count, point(442.0, 200.0)))
+    expect found.brows_meet == (count == 30)
   }
 }
 
@@ -128,9 +145,10 @@ test "a feature's slant is the way that it lies, however far it's turned" {
   }
 }
 
+// This is three drops deep, so that even a thin slice of it has enough for a brow.
 fn ball(middle: Point) -> List<Point> {
   square = List.filled_by(625, i => point(F64(i % 25 - 12), F64(i / 25 - 12)) * 5.0)
-  square.filter(at => at.length() < 60.0).map(at => middle + at)
+  square.filter(at => at.length() < 60.0).flat_map(at => List.filled(3, middle + at))
 }
 
 test "a round pool is level, even where the middle of the face cuts a tall slice from it" {

@@ -1,5 +1,6 @@
 import test_tabs { css, wait }
-import ../helpers { drag, is_liquid_at, mood, open_page, open_posed }
+import ../helpers { drag, is_eye_white_at, is_liquid_at, mood, open_page, open_posed }
+import ../rules/grooves
 import ../rules/stage { point }
 
 with test_tabs
@@ -41,6 +42,30 @@ test "the census follows a brow up the forehead and off the head" {
 
   expect tab.texts(css(".census dt + dd")) == ["0", "180", "240", "180"]
   expect tab.texts(css(".census .hint")) == ["missing", "0 mm, 0°"]
+}
+
+test "a brow that's mostly torn off is missing, for his mood, his eye and the census" {
+  set_time_limit(120s)
+  tab = open_page()
+  drag(tab, "Red magnet", 84, 175)
+  wait(5s)
+  expect tab.texts(css(".census dt + dd"))[0].to_int() is some(70..=82)
+  expect tab.texts(css(".census .hint"))[0] == "missing"
+  expect mood(tab) == "Robbed" and is_eye_white_at(tab, 320, 364)
+}
+
+test "a pose with 90 drops on the left forehead has a brow there, and one with 89 doesn't" {
+  kept = each(90, 89)
+  cut = grooves.left_brow.map(seat => seat.x).sorted()[180 - kept]
+  tab = open_posed((zone, seat) => {
+    if zone == :left_forehead and seat.x < cut { seat - point(180.0, 0.0) } else { seat }
+  })
+
+  expect tab.texts(css(".census dt + dd")) == ["{kept}", "180", "240", "{180 - kept}"]
+  expect tab.texts(css(".census h2")) == ["600 drops in 4 pools"]
+  expect tab.texts(css(".census .hint"))[0].ends_with("°") == (kept == 90)
+  expect (tab.texts(css(".census .hint"))[0] == "missing") == (kept == 89)
+  expect (mood(tab) == "Robbed") == (kept == 89)
 }
 
 test "the census gives each brow its own height and slant" {
