@@ -33,6 +33,8 @@ pub fn Look.of(face: Reading, distraction: Point? = none) -> Look {
     rise <= 0.0 and (result.left_rise < 0.0 or result.right_rise < 0.0)
   }
 
+  claim keeps_from_smiling(result, face)
+
   mouth = expression.mouth_of(face)
   Look {
     left: eye_look(left_eye, face.left_brow, face.runaways, distraction),
@@ -40,6 +42,24 @@ pub fn Look.of(face: Reading, distraction: Point? = none) -> Look {
     left_rise: F64(mouth.left_rise),
     right_rise: F64(mouth.right_rise),
     gape: F64(mouth.gape) / 100.0,
+  }
+}
+
+// Melts for a frame of `seconds` toward the look that the face calls for. A smile that his mood
+// forbids doesn't linger.
+pub fn Look.melt_toward(edit self, face: Reading, distraction: Point?, seconds: F64) {
+  claim keeps_from_smiling(self, face)
+
+  self += (Look.of(face, distraction) - self) * (seconds * 14.0)
+  if moods.of(face).forbids_smiling() {
+    @left_rise = min(@left_rise, 0.0)
+    @right_rise = min(@right_rise, 0.0)
+  }
+}
+
+spec fn keeps_from_smiling(look: Look, face: Reading) -> Bool {
+  if moods.of(face) is :furious | :worried | :weary {
+    not (look.left_rise > 0.0 or look.right_rise > 0.0)
   }
 }
 

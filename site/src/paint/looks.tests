@@ -26,3 +26,13 @@ test "a blink shuts both eyes, and changes nothing else" {
     right: EyeLook { ..look.right, openness: 0.0 },
   }
 }
+
+test "a grin fades when the mustache drops, and goes at once when he turns furious" {
+  (curled, stern) = (Feature { lift: 0, slant: -10 }, Feature { lift: 0, slant: -8 })
+  grinning = Reading { ..resting, left_mustache: curled, right_mustache: curled }
+  var look = Look.of(grinning)
+  look.melt_toward(resting, none, 1.0 / 28.0)
+  expect look.left_rise == 5.0 and look.right_rise == 5.0
+  look.melt_toward(Reading { ..grinning, left_brow: stern, right_brow: stern }, none, 0.001)
+  expect look.left_rise == 0.0 and look.right_rise == 0.0
+}

@@ -128,6 +128,16 @@ test "he's drawn smiling when he's delighted, and frowning when he's glum" {
   expect mood(glum) == "Glum" and glum_left < -10 and glum_right < -10
 }
 
+test "he isn't drawn grinning when he's furious, though his mustache curls up" {
+  set_time_limit(120s)
+  tab = open_page()
+  drag(tab, "Yellow magnet", 354, 585)
+  wait(5s)
+
+  // The horseshoe hides the left corner.
+  expect mood(tab) == "Furious" and corner_rises(tab).1 == 0
+}
+
 test "each corner of the mouth is drawn following its own half of the mustache" {
   (left, right) = corner_rises(open_with_mustache(-0.25, 0.25))
   expect left > 6 and right < -6

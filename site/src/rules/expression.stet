@@ -1,5 +1,5 @@
 // How the eyes and the mouth answer the pools.
-import ./mood as moods
+import ./mood as moods { Mood }
 import ./reading { Feature, Reading }
 
 // `openness` is in percent. `tilt` is the lid's slant, measured as a brow's is.
@@ -42,29 +42,33 @@ pub fn mouth_of(face: Reading) -> Mouth {
   claim if moods.of(face) == :delighted { left + right >= 0 and max(left, right) > 0 }
   claim if moods.of(face) == :glum { left + right <= 0 and min(left, right) < 0 }
 
+  // Nor does he smile in the three that are no laughing matter.
+  spec may_rise = moods.of(face) is not :furious | :worried | :weary
+  claim may_rise or (left <= 0 and right <= 0)
+
   // Each corner answers its own side. It only rises with its tip, and always falls with it.
-  claim follows(left, face.left_mustache, face.left_brow)
-  claim follows(right, face.right_mustache, face.right_brow)
+  claim follows(left, face.left_mustache, face.left_brow, may_rise)
+  claim follows(right, face.right_mustache, face.right_brow, may_rise)
 
   claim 0 <= result.gape <= 100
   claim (result.gape > 0) == (is_startling(face.left_brow) and is_startling(face.right_brow))
 
   narrower = min(eye_under(face.left_brow).openness, eye_under(face.right_brow).openness)
-  is_delighted = moods.of(face) == :delighted
+  mood = moods.of(face)
   Mouth {
-    left_rise: corner_rise(face.left_mustache, face.left_brow, is_delighted),
-    right_rise: corner_rise(face.right_mustache, face.right_brow, is_delighted),
+    left_rise: corner_rise(face.left_mustache, face.left_brow, mood),
+    right_rise: corner_rise(face.right_mustache, face.right_brow, mood),
     gape: max(0, narrower - 75) * 4,
   }
 }
 
-spec fn follows(rise: Int, mustache: Feature?, brow: Feature?) -> Bool {
+spec fn follows(rise: Int, mustache: Feature?, brow: Feature?, may_rise: Bool) -> Bool {
   droop = mustache?.slant else 0
   is_calm = (brow?.slant else 0) <= 0 and (brow?.lift else 0) >= 0
   if droop > 0 {
     rise < 0
   } else if is_calm {
-    rise >= 0 and (rise > 0) == (droop < 0)
+    rise >= 0 and (rise > 0) == (droop < 0 and may_rise)
   } else {
     rise <= -droop
   }
@@ -75,9 +79,10 @@ spec fn is_startling(brow: Feature?) -> Bool {
 }
 
 // A worried brow or a lowered one drags its corner down a little, too, unless he's delighted.
-fn corner_rise(mustache: Feature?, brow: Feature?, is_delighted: Bool) -> Int {
-  gloom = if is_delighted { 0 } else { max(0, brow?.slant else 0) - 2 * min(0, brow?.lift else 0) }
-  (-(mustache?.slant else 0) - gloom).clamp(-18, 18)
+fn corner_rise(mustache: Feature?, brow: Feature?, mood: Mood) -> Int {
+  gloom = max(0, brow?.slant else 0) - 2 * min(0, brow?.lift else 0)
+  rise = -(mustache?.slant else 0) - if mood == :delighted { 0 } else { gloom }
+  rise.clamp(-18, if mood.forbids_smiling() { 0 } else { 18 })
 }
 
 test "the mouth follows the mustache, and opens when both brows are gone" {
@@ -86,4 +91,26 @@ test "the mouth follows the mustache, and opens when both brows are gone" {
 
   worried = Reading { ..face, right_brow: Feature { lift: 0, slant: 7 } }
   expect mouth_of(worried) == Mouth { left_rise: 10, right_rise: -7, gape: 0 }
+}
+
+test "a corner that would rise stays at rest when he's furious, worried or weary, and one falls" {
+  // The brows' height and slant, his mood, and how far each corner rises.
+  (lift, slant, mood, left, right) = each(
+    (0, -8, Mood.furious, 0, -5),
+    (0, 7, Mood.worried, 0, -12),
+    (-6, 0, Mood.weary, 0, -17),
+    (4, -8, Mood.scheming, 16, -5),
+    (7, 0, Mood.astonished, 16, -5),
+  )
+
+  face = Reading {
+    ..reading.of([]),
+    left_brow: Feature { lift, slant },
+    right_brow: Feature { lift, slant },
+    left_mustache: Feature { lift: 0, slant: -16 },
+    right_mustache: Feature { lift: 0, slant: 5 },
+  }
+
+  expect moods.of(face) == mood
+  expect mouth_of(face) == Mouth { left_rise: left, right_rise: right, gape: 0 }
 }

@@ -18,6 +18,8 @@ pub table Mood  | label: Str      | remark: Str {
   shaven        | "Shaven"        | "There appears to be a draft."
 }
 
+pub fn Mood.forbids_smiling(self) -> Bool { self is :furious | :worried | :weary }
+
 // Anything less than these goes unnoticed.
 const clear_lift = 6
 const clear_slant = 6
