@@ -1,5 +1,8 @@
 import test_tabs { BrowserTab, css, wait }
-import ./helpers { drag, is_eye_white_at, mood, open_at, open_page }
+import ./helpers { drag, is_eye_white_at, mood, move_pointer, open_at, open_page }
+import ./rules/grooves
+import ./rules/liquid { Liquid }
+import ./rules/stage { point }
 
 with test_tabs
 
@@ -56,4 +59,99 @@ test "a link that's copied in mid-flight opens on that face, which stays" {
   }
 
   expect friend.count(css(".album li")) == 1
+}
+
+// Nothing holds this liquid up, so on slick skin it falls, and on sticky skin the red magnet takes
+// it. Every drop is on a whole unit, so a code keeps it exactly.
+fn unsteady(skin: Skin) -> Scene {
+  drops = grooves.seats.map(seat => point(seat.x.round(), seat.y.round() - 60.0))
+  var unsteady = Scene { liquid: Liquid.at(drops) else panic("that's all the drops"), skin }
+  unsteady.magnets.lead(:red, point(250.0, 180.0))
+  unsteady
+}
+
+// Every drop and magnet that's on the page, as a link has them.
+fn scene_on(tab: BrowserTab) -> Scene {
+  (Pose.from_code(copied_code(tab)) else panic("the link is unreadable")).scene
+}
+
+type Bystander =
+  | captioning
+  | saving
+  | photographing
+  | deleting
+  | hovering
+  | tabbing
+  | releasing_over_a_magnet
+  | following_a_broken_link
+  | resizing
+
+fn stand_by(tab: BrowserTab, action: Bystander) {
+  match action {
+    :captioning => tab.type("Caption", "Other")
+    :saving => tab.click("Save pose")
+    :photographing => tab.click("Photo")
+    :deleting => tab.press_in(css(".album li:first-child .delete"), "enter")
+    :hovering => tab.hover("Green magnet")
+    :tabbing => tab.press_in("Green magnet", "tab")
+    :releasing_over_a_magnet => {
+      move_pointer(tab, 400, 400)
+      tab.pointer_down()
+      tab.hover("Green magnet")
+      tab.pointer_up()
+    }
+    :following_a_broken_link => tab.visit("/#AQAg")
+    :resizing => tab.resize(1000, 700)
+  }
+}
+
+test "however a pose arrives, nothing in it moves while the player leaves it alone" {
+  set_time_limit(5m)
+  saved = Pose { scene: unsteady(each(:slick, :sticky)), caption: "Up" }
+  tab = open_at("/#{saved.code()}")
+  if each(false, true) {
+    // This one comes from the album, in the middle of a trick.
+    tab.click("Save pose")
+    tab.click("Bereft")
+    wait(300ms)
+    tab.click(css(".album .plain"))
+  }
+
+  for action in Bystander.all {
+    stand_by(tab, action)
+    wait(150ms)
+    expect (action, scene_on(tab) == saved.scene) == (action, true)
+  }
+}
+
+type Touch = pointer | finger | wheel | arrow | plus | enter | distance | switch | trick
+
+fn touch(tab: BrowserTab, how: Touch) {
+  match how {
+    :pointer => {
+      tab.hover("Green magnet")
+      tab.pointer_down()
+    }
+    :finger => tab.tap("Green magnet")
+    :wheel => tab.scroll_by("Green magnet", 0.0, 1.0)
+    :arrow => tab.press_in("Green magnet", "left")
+    :plus => tab.press_in("Green magnet", "=")
+    :enter => tab.press_in("Green magnet", "enter")
+    :distance => tab.type("Green distance", "99")
+    :switch => tab.click("Liquid stays where you drop it")
+    :trick => tab.click("Deadpan")
+  }
+}
+
+test "each kind of touch wakes a pose, which flows on from where it stood" {
+  set_time_limit(5m)
+  saved = Pose { scene: unsteady(:slick), caption: "" }
+  tab = open_at("/#{saved.code()}")
+  wait(500ms)
+  expect tab.texts(css(".census .hint"))[1] == "+20 mm, 0°"
+
+  // The right brow has started to fall, and hasn't made up for the time that it was held.
+  touch(tab, each(Touch.all))
+  wait(150ms)
+  expect tab.texts(css(".census .hint"))[1].cut(' ').0.to_int() is some(10..=19)
 }
