@@ -18,6 +18,7 @@ It's written in Stet, whose pages are experimental. It has only been tried in Ch
 - His mouth follows his mustache, but he doesn't smile while he's furious, worried or weary. A corner that would have risen then stays at rest.
 - **Show me how** leads the magnets to nine of his fourteen moods. The rest are yours to find.
 - **Save pose** keeps the face and its caption in this browser. If the browser refuses, the album warns until a save works. **Photo** downloads it, and **Copy link** puts the whole pose in an address for a friend.
+- A pose that's restored, or opened from a link, holds still until you touch a magnet, a distance, the switch or a trick. A line under the face says so. You can caption, save, photograph and send it without waking it.
 
 ## Limits
 

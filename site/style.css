@@ -53,6 +53,15 @@ main > header p { margin: 0.35rem 0 0 }
 
 .portrait q { font-style: italic }
 
+/* This line keeps its room while it's empty, so that nothing moves when a pose is held or woken. */
+.portrait small {
+  flex-basis: 100%;
+  height: 1rem;
+  color: #6b5a54;
+  font: 0.8rem / 1rem var(--font-sans);
+  white-space: nowrap;
+}
+
 .stage { position: relative; overflow: clip; user-select: none; -webkit-user-select: none }
 .stage canvas { display: block; width: 100%; aspect-ratio: 1 }
 
@@ -137,5 +146,4 @@ main > header p { margin: 0.35rem 0 0 }
   main { grid-template: "title" "portrait" "controls" / minmax(0, 44rem); padding: 0.75rem }
   h1 { font-size: 1.4rem }
   .portrait { position: static; padding: 0.4rem 0.4rem 0 }
-  .portrait figcaption { min-height: 3rem }
 }

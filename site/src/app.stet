@@ -25,6 +25,9 @@ view Page() {
       <Picture/>
       <figcaption>
         <strong role="status">{play.mood.label}</strong><q>{play.words}</q>
+        <small role="status">
+          if play.is_held { "Pose held. Touch a magnet to wake it." }
+        </small>
       </figcaption>
     </figure>
     <div class="controls">

@@ -1,7 +1,7 @@
 import test_tabs { css, wait }
 import ./helpers {
   drag, is_eye_white_at, is_liquid_at, mood, move_pointer, open_at, open_page, pixels_per_unit,
-  place_of,
+  place_of, wake,
 }
 import ./rules/poses { Pose }
 import ./rules/scenes { Scene }
@@ -89,6 +89,7 @@ test "a brow that takes over ten seconds to creep to a magnet gets there" {
   scene.magnets.move(:red, point(260, 170))
   scene.magnets.set_gap(:red, 55)
   tab = open_at("/#{Pose { scene, caption: "" }.code()}")
+  wake(tab)
   wait(10s)
   expect mood(tab) == "Deadpan"
   wait(5s)

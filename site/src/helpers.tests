@@ -26,12 +26,16 @@ pub fn open_page() -> BrowserTab {
   tab
 }
 
+// Sets a held pose flowing, by trying to lift the green magnet, which has to be far away already.
+pub fn wake(tab: BrowserTab) { tab.press_in("Green magnet", "-") }
+
 // The page on sticky skin, with each drop put where `place` says, given its groove's zone and seat.
 pub fn open_posed(place: fn(Zone, Point) -> Point) -> BrowserTab {
   drops = grooves.seats.map(seat => place(head.zone_of(seat), seat))
   posed = Liquid.at(drops) else panic("there's a seat for each drop")
   pose = Pose { scene: Scene { liquid: posed, skin: :sticky }, caption: "" }
   tab = open_at("/#{pose.code()}")
+  wake(tab)
   wait(400ms)
   tab
 }

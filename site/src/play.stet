@@ -16,6 +16,9 @@ var performance: Performance? = Performance(tricks.opening, Magnets())
 var watch = Watch(Scene {}.liquid.drops)
 var seconds_owed = 0.0
 
+// A pose that's restored stays as it was saved, until the player stirs it.
+pub var is_held = false
+
 pub live face = reading.of(@scene.liquid.drops)
 pub live mood = moods.of(@face)
 pub live words = poses.spoken(@caption, @mood)
@@ -23,15 +26,18 @@ pub live words = poses.spoken(@caption, @mood)
 // Lets time pass, and says whether anything may have moved.
 pub fn advance(seconds: F64) -> Bool {
   if @watch.has_settled() { return false }
+  if not @is_held { flow(seconds) }
+  @watch.observe(@scene.liquid.drops, seconds)
+  true
+}
+
+fn flow(seconds: F64) {
   @seconds_owed += seconds
   continue_trick(seconds)
   while @seconds_owed >= step_seconds {
     @scene.step()
     @seconds_owed -= step_seconds
   }
-
-  @watch.observe(@scene.liquid.drops, seconds)
-  true
 }
 
 fn continue_trick(seconds: F64) {
@@ -41,8 +47,9 @@ fn continue_trick(seconds: F64) {
   @watch.restart()
 }
 
-// Whatever the player does wakes the liquid, and ends any trick.
+// Touching a magnet, a distance, the switch or a trick wakes the liquid, and ends any trick.
 pub fn stir() {
+  @is_held = false
   @watch.restart()
   @performance = none
 }
@@ -80,4 +87,5 @@ pub fn restore(saved: Pose) {
   stir()
   @scene = saved.scene
   @caption = saved.caption
+  @is_held = true
 }

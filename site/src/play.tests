@@ -1,5 +1,5 @@
 import test_tabs { BrowserTab, css, wait }
-import ./helpers { drag, is_eye_white_at, mood, move_pointer, open_at, open_page }
+import ./helpers { drag, is_eye_white_at, mood, move_pointer, open_at, open_page, wake }
 import ./rules/grooves
 import ./rules/liquid { Liquid }
 import ./rules/stage { point }
@@ -10,6 +10,8 @@ fn copied_code(tab: BrowserTab) -> Text {
   tab.click("Copy link")
   (tab.copied() else panic("nothing was copied")).cut('#').1 else panic("the link has no code")
 }
+
+fn says_held(tab: BrowserTab) -> Bool { tab.is_visible("Pose held. Touch a magnet to wake it.") }
 
 fn astray(tab: BrowserTab) -> Text { tab.texts(css(".census dt + dd"))[3] }
 
@@ -22,12 +24,12 @@ test "a pose that's saved in mid-flight comes back as it was, and waits for a to
   wait(100ms)
   tab.click("Save pose")
   wait(8s)
-  expect mood(tab) == "Deadpan"
+  expect mood(tab) == "Deadpan" and not says_held(tab)
 
   tab.click("Restore Bereft: I was using those.")
   for _ in 0..6 {
     wait(5s)
-    expect mood(tab) == "Bereft" and astray(tab) == "360"
+    expect mood(tab) == "Bereft" and astray(tab) == "360" and says_held(tab)
     expect is_eye_white_at(tab, 320, 364) and is_eye_white_at(tab, 480, 364)
   }
 
@@ -38,7 +40,7 @@ test "a pose that's saved in mid-flight comes back as it was, and waits for a to
 
   tab.press_in("Yellow magnet", "right")
   wait(1s)
-  expect astray(tab) != "360"
+  expect astray(tab) != "360" and not says_held(tab)
 }
 
 test "a link that's copied in mid-flight opens on that face, which stays" {
@@ -120,7 +122,7 @@ test "however a pose arrives, nothing in it moves while the player leaves it alo
   for action in Bystander.all {
     stand_by(tab, action)
     wait(150ms)
-    expect (action, scene_on(tab) == saved.scene) == (action, true)
+    expect scene_on(tab) == saved.scene and says_held(tab)
   }
 }
 
@@ -145,13 +147,33 @@ fn touch(tab: BrowserTab, how: Touch) {
 
 test "each kind of touch wakes a pose, which flows on from where it stood" {
   set_time_limit(5m)
-  saved = Pose { scene: unsteady(:slick), caption: "" }
+
+  // The skin is slick after every touch, since the switch turns it so.
+  how = each(Touch.all)
+  saved = Pose { scene: unsteady(if how == :switch { :sticky } else { :slick }), caption: "" }
   tab = open_at("/#{saved.code()}")
   wait(500ms)
   expect tab.texts(css(".census .hint"))[1] == "+20 mm, 0°"
 
   // The right brow has started to fall, and hasn't made up for the time that it was held.
-  touch(tab, each(Touch.all))
+  touch(tab, how)
   wait(150ms)
   expect tab.texts(css(".census .hint"))[1].cut(' ').0.to_int() is some(10..=19)
+  expect not says_held(tab)
+}
+
+test "the line about a held pose moves nothing on the page, and covers none of the face" {
+  set_time_limit(120s)
+  tab = open_at(
+    "/#{Pose { scene: unsteady(:slick), caption: each("", "Wow. ".repeat(12)) }.code()}"
+  )
+  tab.resize(each(1280, 320), 800)
+  wait(100ms)
+  parts = [css(".stage"), css(".portrait"), css(".distances")]
+  places = parts.map(part => tab.bounding_box(part))
+  expect says_held(tab) and not tab.bounding_box(css("figcaption small")).overlaps(places[0])
+  expect not tab.overflows_horizontally(css("html"))
+
+  wake(tab)
+  expect not says_held(tab) and parts.map(part => tab.bounding_box(part)) == places
 }

@@ -208,3 +208,21 @@ test "a page that has gone to rest outlasts a blink and a resize, and a key wake
   wait(1s)
   expect is_liquid_at(tab, 504, 200)
 }
+
+test "a held pose is drawn at once with its own eyes, mouth and spikes, and he still blinks" {
+  set_time_limit(120s)
+  tab = open_page()
+  tab.click("Astonished")
+  wait(4s)
+  points = points_around(tab, point(290.0, 215.0))
+  tab.click("Save pose")
+  tab.click("Deadpan")
+  wait(3s)
+  expect not is_eye_white_at(tab, 280, 368)
+
+  tab.click("Restore Astonished: Well. I never.")
+  wait(50ms)
+  expect is_eye_white_at(tab, 280, 368) and color_at(tab, 400.0, 628.0).r < 130
+  expect points > 3 and points_around(tab, point(290.0, 215.0)) == points
+  expect blinks_within_six_seconds(tab)
+}

@@ -43,6 +43,8 @@ pub view Handle(color: Color) {
   }
 
   fn let_go() {
+    // A press that began somewhere else may end here, and hasn't touched the magnet.
+    if not @held.has(color) { return }
     play.stir()
     if @pointers.count() == 0 { @held.retain(it => it != color) }
   }

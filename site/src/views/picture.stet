@@ -37,7 +37,12 @@ fn animate(canvas: HTMLCanvasElement) {
     has_moved = play.advance(seconds)
     if has_moved { easel.shade_liquid(play.scene) }
 
-    look.melt_toward(play.face, handles.held_horseshoe, seconds)
+    if play.is_held {
+      look = Look.of(play.face)
+    } else {
+      look.melt_toward(play.face, handles.held_horseshoe, seconds)
+    }
+
     shut = blink_at(now)
     if is_resized or has_moved or was_blinking { easel.paint(play.scene, look.blinking(shut)) }
     was_blinking = shut > 0.0
