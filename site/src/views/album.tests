@@ -43,6 +43,31 @@ test "a restored pose leaves no trace of the liquid that it replaces" {
   expect is_liquid_at(tab, 300, 305) and not is_liquid_at(tab, 300, 722)
 }
 
+// His mood, and all that the census says.
+fn figures(tab: BrowserTab) -> List<Text> {
+  tab.texts(css("figcaption strong, .census :is(h2, dd)"))
+}
+
+test "a face that trembles between two moods is saved and restored as the page showed it" {
+  set_time_limit(5m)
+  tab = open_page()
+  drag(tab, "Green magnet", 406, 705)
+  tab.type("Green distance", "30")
+  wait(5s)
+  var shown = List<(Text, List<Text>)>()
+  for number in 0..40 {
+    shown.push(("Restore {mood(tab)}: {number}", figures(tab)))
+    save_as(tab, "{number}")
+    wait(200ms)
+  }
+
+  expect shown.any(it => it.1[0] == "Deadpan") and shown.any(it => it.1[0] == "Delighted")
+  for (button, expected) in shown {
+    tab.press_in(button, "enter")
+    expect figures(tab) == expected
+  }
+}
+
 test "a pose that's saved again moves to the front, and isn't kept twice" {
   tab = open_page()
   for caption in ["One", "Two", "One"] { save_as(tab, caption) }
