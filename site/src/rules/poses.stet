@@ -77,3 +77,11 @@ fn unpacked(bytes: [u8]) -> Point {
   both = Int(bytes[0]) * 65536 + Int(bytes[1]) * 256 + Int(bytes[2])
   point(F64(both / 4096), F64(both % 4096)) / 4.0
 }
+
+// A pose comes back with the same counts, heights and slants, and so with the same mood.
+pub proof fn comes_back_with_its_face(pose: Pose) {
+  spec drops = pose.scene.liquid.drops
+  claim if Pose.from_code(pose.code()) returns some(back) {
+    if reading.of(drops) returns face { identical(reading.of(back.scene.liquid.drops), face) }
+  }
+}

@@ -52,6 +52,19 @@ test "wherever the magnets and the liquid are, they read back" (
   expect Pose.from_code(Pose { scene, caption: "" }.code())?.scene == scene
 }
 
+test "a pose that's saved at any moment of a pull reads back with the same face" (
+  x: u8,
+  y: u8,
+  steps: u8,
+) {
+  var scene = Scene {}
+  scene.magnets.lead(:red, point(F64(x), F64(y)) * 1.7 + 190.0)
+  for _ in 0..steps / 8 { scene.step() }
+
+  back = Pose.from_code(Pose { scene, caption: "" }.code()) else panic("it's unreadable")
+  expect reading.of(back.scene.liquid.drops) == reading.of(scene.liquid.drops)
+}
+
 fn quarter_point(x: u16, y: u16) -> Point { point(F64(x % 3200), F64(y % 3200)) / 4.0 }
 
 // The page made this. Codes like it are in people's albums and links, so it has to go on reading.
