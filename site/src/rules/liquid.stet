@@ -14,6 +14,8 @@ pub type Liquid { pub readonly drops: List<Point>, velocities: List<Point> }
   claim @drops.size == drop_count and @velocities.size == drop_count
   // A drop that left the stage would be as good as lost.
   claim every drop in @drops { stage.holds(drop) }
+  // One that was past the rim would be moved when its pose was restored.
+  claim every drop in @drops { stage.is_confined(drop) }
 
 // Liquid that lies in its grooves.
 pub fn Liquid.new() -> Liquid { Liquid.at(seats) else panic("each drop has one seat") }

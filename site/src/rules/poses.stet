@@ -30,16 +30,30 @@ pub fn spoken(caption: Str, mood: Mood) -> Text {
 }
 
 pub fn Pose.code(self) -> Text {
+  claim codec.from_base64_exact(result, codec.base64_url_safe) is some(bytes)
+    and has_drops(bytes, @scene.liquid.drops)
+
   var bytes: List<u8> = [version, if @scene.skin == :sticky { 1 } else { 0 }]
   for magnet in @scene.magnets.all {
     bytes.extend(packed(magnet.spot))
     bytes.push(u8(magnet.gap))
   }
 
-  for drop in @scene.liquid.drops { bytes.extend(packed(drop)) }
+  for done, drop in @scene.liquid.drops {
+    invariant bytes.size == drops_start + 3 * done and has_drops(bytes, @scene.liquid.drops[..done])
+
+    bytes.extend(packed(drop))
+  }
 
   bytes.extend(@caption.first_bytes(most_caption_bytes))
+  proof codec.base64_round_trip(bytes, codec.base64_url_safe)
   codec.base64_url(bytes)
+}
+
+spec fn has_drops(bytes: [u8], drops: [Point]) -> Bool {
+  bytes.size >= drops_start + 3 * drops.size and every i in 0..drops.size {
+    identical(unpacked(bytes[drops_start + 3 * i..]), stage.snapped(drops[i]))
+  }
 }
 
 // Anyone can write a code, so this trusts nothing in it.
@@ -67,15 +81,13 @@ fn magnets_in(bytes: [u8]) -> Magnets {
 }
 
 fn packed(at: Point) -> [u8; 3] {
-  both = quarters(at.x) * 4096 + quarters(at.y)
+  both = stage.quarters(at.x) * 4096 + stage.quarters(at.y)
   [u8.wrap(both >> 16), u8.wrap(both >> 8), u8.wrap(both)]
 }
 
-fn quarters(units: F64) -> Int { (units * 4.0).round().to_int_clamped(0, 4095) }
-
 fn unpacked(bytes: [u8]) -> Point {
   both = Int(bytes[0]) * 65536 + Int(bytes[1]) * 256 + Int(bytes[2])
-  point(F64(both / 4096), F64(both % 4096)) / 4.0
+  stage.from_quarters(both / 4096, both % 4096)
 }
 
 // A pose comes back with the same counts, heights and slants, and so with the same mood.
@@ -83,5 +95,20 @@ pub proof fn comes_back_with_its_face(pose: Pose) {
   spec drops = pose.scene.liquid.drops
   claim if Pose.from_code(pose.code()) returns some(back) {
     if reading.of(drops) returns face { identical(reading.of(back.scene.liquid.drops), face) }
+  }
+
+  if Pose.from_code(pose.code()) returns some(back) {
+    spec restored = back.scene.liquid.drops
+    prove every i in 0..drop_count {
+      identical(restored[i], stage.confined(stage.snapped(drops[i])))
+    }
+
+    prove every i in 0..drop_count {
+      identical(stage.snapped(restored[i]), stage.snapped(drops[i]))
+    } by {
+      stage.snapping_again_changes_nothing(drops[i])
+    }
+
+    prove identical(restored.map(stage.snapped), drops.map(stage.snapped))
   }
 }

@@ -39,7 +39,16 @@ pub data Reading {
   tally: Tally,
 }
 
+// Each drop is taken to be where a saved pose would have it, so that saving can't tip a figure over
+// a threshold.
 pub fn of(drops: [Point]) -> Reading {
+  spec t = result.tally
+  claim t.left_brow + t.right_brow + t.mustache + t.astray == drops.size
+
+  of_snapped(drops.map(stage.snapped))
+}
+
+fn of_snapped(drops: [Point]) -> Reading {
   spec t = result.tally
   claim t.left_brow + t.right_brow + t.mustache + t.astray == drops.size
   claim t.left_brow >= 0 and t.right_brow >= 0 and t.mustache >= 0 and t.astray >= 0

@@ -16,6 +16,8 @@ pub fn mirrored(at: Point) -> Point { point(size - at.x, at.y) }
 
 pub fn holds(at: Point) -> Bool { 0.0 < at.x < size and 0.0 < at.y < size }
 
+pub spec fn is_confined(at: Point) -> Bool { 12.0 <= at.x <= 788.0 and 12.0 <= at.y <= 788.0 }
+
 // The nearest point inside the rim. Even a point that isn't a number ends up there.
 pub fn confined(at: Point) -> Point {
   claim 12.0 <= result.x <= 788.0 and 12.0 <= result.y <= 788.0
@@ -27,6 +29,23 @@ pub fn confined(at: Point) -> Point {
 
 fn inside_rim(value: F64) -> F64 {
   if value > size - rim { size - rim } else if value > rim { value } else { rim }
+}
+
+// A place is saved, and measured, as a whole number of quarter units.
+pub fn quarters(units: F64) -> Int { (units * 4.0).round().to_int_clamped(0, 4095) }
+
+pub fn from_quarters(x: Int, y: Int) -> Point { point(F64(x) / 4.0, F64(y) / 4.0) }
+
+pub fn snapped(at: Point) -> Point { from_quarters(quarters(at.x), quarters(at.y)) }
+
+pub proof fn snapping_again_changes_nothing(at: Point) {
+  require is_confined(at)
+  claim identical(snapped(confined(snapped(at))), snapped(at))
+
+  prove 48 <= quarters(at.x) <= 3152 and 48 <= quarters(at.y) <= 3152
+  prove is_confined(snapped(at))
+  prove quarters(confined(snapped(at)).x) == quarters(at.x)
+  prove quarters(confined(snapped(at)).y) == quarters(at.y)
 }
 
 // Goes from 0 to 1 as `value` goes from `from` to `to`, with a gentle start and end.
