@@ -109,3 +109,24 @@ test "his remark or the caption is written on the photo's foot, and squeezed to 
   long = written_columns(take_photo(tab))
   expect long is [start, .., end] and 40 <= start < 80 and 1200 < end <= 1240
 }
+
+// Which pixels of the photo's foot are inked when it has this caption.
+fn foot_with(tab: BrowserTab, caption: Str) -> List<Bool> {
+  tab.type("Caption", caption)
+  card = take_photo(tab)
+  List.filled_by(
+    170 * card.width,
+    i => card.color_at(i % card.width, 1240 + i / card.width).r < 100,
+  )
+}
+
+test "the photo's foot keeps the capitals of the caption, and of his remark" {
+  set_time_limit(120s)
+  tab = open_page()
+  exact = foot_with(tab, "You did WHAT?")
+  expect ["you did what?", "You did what?", "YOU DID WHAT?"].all(it => foot_with(tab, it) != exact)
+
+  remark = foot_with(tab, "")
+  expect remark == foot_with(tab, "This is my excited face.")
+  expect remark != foot_with(tab, "this is my excited face.")
+}

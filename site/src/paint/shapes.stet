@@ -16,6 +16,11 @@ pub fn pen_of(canvas: HTMLCanvasElement) -> Pen {
 // Turns whatever is drawn next. A claim can name this, though not the pen's own method.
 pub fn turn_clockwise(pen: Pen, radians: F64) { pen.rotate(radians) }
 
+// Squeezes the text if it's wider than `widest`. A claim can name this, too.
+pub fn write(pen: Pen, text: Str, at: Point, widest: F64) {
+  pen.fill_text(text, at.x, at.y, max_width: widest)
+}
+
 // `path` is written as it would be in SVG.
 pub fn fill(pen: Pen, color: Str, path: Str) {
   pen.fill_style = color
