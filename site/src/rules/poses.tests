@@ -77,6 +77,7 @@ test "a real code from the first version reads as the pose that it was made from
   expect pose.scene.magnets.get(:red).spot == point(100.0, 215.0)
   expect reading.of(pose.scene.liquid.drops).tally
     == reading.Tally { left_brow: 0, right_brow: 31, mustache: 240, astray: 329 }
+  expect pose.code() == sample
 
   // He was only robbed when this was saved, since 31 drops then made a brow.
   expect pose.mood() == :bereft
