@@ -46,7 +46,6 @@ pub fn Pose.code(self) -> Text {
   }
 
   bytes.extend(@caption.first_bytes(most_caption_bytes))
-  proof codec.base64_round_trip(bytes, codec.base64_url_safe)
   codec.base64_url(bytes)
 }
 
