@@ -31,19 +31,27 @@ It's written in Stet, whose pages are experimental. It has only been tried in Ch
 
 **The liquid always adds up to 600 drops.**
 - Proved: there are always 600 drops, all on the stage, even in a pose that's read from a forged code. Each drop is in exactly one pool, and drops that trade seats stay the same drops. The four counts that the page is given add up to 600, and a brow's or the mustache's is the number of drops in its zone, apart from specks.
-- Only tested: how the drops move, that none jumps, that they creep home, and that the page goes to rest only once they've lain still for 20 seconds. So are which drops share a pool, where the zones' edges are, and that a saved pose reads back.
+- Only tested: how the drops move, that none jumps, that they creep home, and that the page goes to rest only once they've lain still for 20 seconds. So are which drops share a pool, and where the zones' edges are.
 
 **Spikes rise only where the local field beats surface tension and gravity.**
 - Proved: every spike has a drop within 2 mm of its base, and a field of over 15 mT there. Spikes do rise at each such place in the strongest magnet's rings, once the field is over 15.01 mT. These claims have their own formulas for the field and for wetness, apart from the code's. The field is too weak wherever all four magnets are a quarter of the stage away. The shader is handed just those spikes, and the scene's own drops.
 - Only tested: where the rings lie, the spikes' height and lean, and their pixels. A pool on the canvas bristles in a strong field, ripples just above the threshold, and lies flat just below it.
 
-**The face takes its expression from the pools' actual height and slant.** The code that measures them is given the drops, and nothing else.
-- Proved, about the measuring: each brow, and each half of the mustache, is measured from the drops in its own zone. The rest of its pools only says whether it stands on end.
+**The face takes its expression from the pools' actual height and slant.** The code that measures them is given the drops, and nothing else. It rounds their places to a twelfth of a millimeter, as a saved pose does.
+- Proved, about the measuring: each brow, and each half of the mustache, is measured from the drops in its own zone. The rest of its pools only says whether it stands on end. A brow is missing exactly when its count is under 90.
 - Proved, about his mood: none of the fourteen shows without its cause. For instance, he's astonished only with both brows up, and shaven only with no mustache. Each does show in its plain case, such as worried when both brows slant up by 6°, though furious and scheming share theirs. He's never deadpan with a brow missing, or measured as 12 mm high or low, or as slanting by 12°. Swapping the sides doesn't change his mood.
-- Proved, about the look that's worked out for the painter: an eye widens exactly when its brow is up or gone, and narrows when it's down, and its lid tilts the brow's way. A corner of the mouth rises only with its own tip of the mustache, and always falls with it. When he's delighted a corner is up, and the other is no farther down, and when he's glum it's the reverse. His jaw drops exactly when each brow is 10 mm up or gone.
+- Proved, about the look that's worked out for the painter: an eye widens exactly when its brow is up or gone, and narrows when it's down, and its lid tilts the brow's way. A corner of the mouth rises only with its own tip of the mustache, and always falls with it. When he's delighted a corner is up, and the other is no farther down, and when he's glum it's the reverse. Neither is up while he's furious, worried or weary, even as one look melts into the next. His jaw drops exactly when each brow is 10 mm up or gone.
 - Proved, about the painting: the pen is turned the way that a lid tilts, except in a blink or for less than a degree.
 - Only tested: the arithmetic of height and slant, at every angle, whether the brows meet, where he looks, and that the magnets can reach all fourteen moods. So is the way from a look to the canvas, where tests read back each lid's height and tilt, the pupils, and the mouth's corners and jaw.
 - Checked at run time: a measured height or slant is within the range that the proofs cover.
+
+**A pose comes back as it was saved, and stays so until it's woken.** One that was saved when 30 drops made a brow has the same liquid, and is read by today's rules.
+- Proved: drops that are read back from a pose's code measure the same as those that were saved, in every count, height and slant, so they make the same mood.
+- Only tested: that a code does read back, with its magnets and caption, and that the page, the album and the photo's name show that mood. So is all of the holding: that nothing moves, what wakes it and what doesn't, and the line that says so.
+
+**The photo's foot has the caption, or his remark if that's blank.**
+- Proved: the one line that's written on a photo is those words in quotation marks, less any spaces around them.
+- Only tested: that it's in the downloaded file, where it lies, and that other capitals give other pixels. No test reads the letters themselves from the pixels.
 
 **A magnet can always be got back.**
 - Proved: its spot and the middle of its horseshoe stay on the stage, whatever a drag, a trick or a link asks for.
@@ -51,7 +59,7 @@ It's written in Stet, whose pages are experimental. It has only been tried in Ch
 **A broken link costs nothing.**
 - Proved: an address that has no readable pose asks for no change to the scene or the caption.
 
-Nothing else is proved about the drawing, and nothing about the controls, the album or the photo. Page tests use the controls and read back the figures. They also decode the downloaded photo, compare it with the page, and check where its caption lies, though not what it says. No test judges how handsome he is.
+Nothing else is proved about the drawing or the photo, and nothing about the controls or the album. Page tests use the controls and read back the figures. They also decode the downloaded photo, and compare it with the page. No test judges how handsome he is.
 
 The physics is a toy's. Magnets' strengths add, and never cancel. A millimeter of a magnet's distance from the skin counts for a third of one across the face. Gravity presses the liquid onto the face, so nothing drips. Spikes are placed in rings, out to 55 mm from each magnet, and don't emerge from the flow.
 
