@@ -45,6 +45,9 @@ pub fn of(drops: [Point]) -> Reading {
   spec t = result.tally
   claim t.left_brow + t.right_brow + t.mustache + t.astray == drops.size
 
+  // So all that's claimed below holds of what the page is given.
+  claim identical(result, of_snapped(drops.map(stage.snapped)))
+
   of_snapped(drops.map(stage.snapped))
 }
 
