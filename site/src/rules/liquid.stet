@@ -10,7 +10,7 @@ pub const drop_count = 600
 // The length of a step. With a much longer one, a squeezed pool would boil.
 pub const step_seconds = 1.0 / 180.0
 
-pub type Liquid { pub readonly drops: List<Point>, velocities: List<Point> }
+pub type Liquid { pub readonly drops: List<Point>, pub readonly velocities: List<Point> }
   claim @drops.size == drop_count and @velocities.size == drop_count
   // A drop that left the stage would be as good as lost.
   claim every drop in @drops { stage.holds(drop) }
@@ -27,6 +27,12 @@ pub fn Liquid.at(points: [Point]) -> Liquid? {
 
   if points.size != drop_count { return none }
   Liquid { drops: points.map(stage.confined), velocities: List.filled(drop_count, point(0.0, 0.0)) }
+}
+
+pub fn Liquid.set_moving(edit self, take velocities: List<Point>) {
+  require velocities.size == drop_count
+
+  @velocities = velocities
 }
 
 // Whether every drop is in its groove, or nearly.

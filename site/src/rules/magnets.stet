@@ -54,6 +54,18 @@ pub fn Magnets.move(edit self, color: Color, spot: Point) {
   @all[Int(color)].spot = nearest_in_reach(color, spot)
 }
 
+pub fn Magnets.put(edit self, color: Color, magnet: Magnet) {
+  @move(color, magnet.spot)
+  @set_gap(color, magnet.gap)
+}
+
+// The magnets where a code would have them.
+pub fn Magnets.snapped(take self) -> Magnets {
+  for color in Color.all { @move(color, stage.snapped(@get(color).spot)) }
+
+  self
+}
+
 fn nearest_in_reach(color: Color, spot: Point) -> Point {
   claim is_in_reach(color, result)
 

@@ -53,11 +53,7 @@ pub fn Performance.advance(edit self, edit scene: Scene, seconds: F64) {
   // The magnets wait above the face until the last mess has run back to the grooves.
   is_waiting = @seconds <= in_place and not scene.liquid.is_home()
   @seconds = if is_waiting { min(@seconds + seconds, in_place) } else { @seconds + seconds }
-  for color in Color.all {
-    magnet = @magnet(color)
-    scene.magnets.move(color, magnet.spot)
-    scene.magnets.set_gap(color, magnet.gap)
-  }
+  for color in Color.all { scene.magnets.put(color, @magnet(color)) }
 }
 
 fn Performance.magnet(self, color: Color) -> Magnet {

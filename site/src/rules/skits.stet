@@ -1,0 +1,81 @@
+// A skit is a first scene and a cue for each tick after it. The liquid's part isn't kept, since the
+// same cues always move it in the same way.
+import ./cues { Cue, ticks_per_second }
+import ./liquid { Liquid }
+import ./magnets { Color }
+import ./scenes { Scene }
+import ./stage { Point }
+
+pub const most_ticks = 15 * ticks_per_second
+pub const ticks_per_tenth = ticks_per_second / 10
+
+pub type Skit { pub readonly start: Scene, pub readonly cues: List<Cue> }
+  // No skit is longer than 15 seconds, or too busy for a link.
+  claim @cues.size <= 900
+  claim @cues.sum(cue => cue.size()) <= room_for(@cues.size)
+
+// The bytes that a link can spare for the cues of so many ticks. That's enough to move two magnets
+// in every tick, or all four in every other.
+fn room_for(ticks: Int) -> Int { 9 * ticks + 8 }
+
+// An empty skit. The least difference in the liquid grows, so it starts from just what a code
+// keeps.
+pub fn Skit.new(scene: Scene) -> Skit {
+  var rounded = Liquid.at(scene.liquid.drops.map(stage.snapped)) else panic("that's all the drops")
+  rounded.set_moving(scene.liquid.velocities.map(it => as_velocity(stage.snapped(as_place(it)))))
+  Skit { start: Scene { ..scene, liquid: rounded, magnets: scene.magnets.snapped() }, cues: [] }
+}
+
+// A velocity is rounded and coded as if it were a place, which keeps it to half a unit a second.
+pub fn as_place(velocity: Point) -> Point { velocity / 2.0 + 512.0 }
+
+pub fn as_velocity(place: Point) -> Point { (place - 512.0) * 2.0 }
+
+pub fn Skit.ticks(self) -> Int { @cues.size }
+
+pub fn Skit.is_full(self) -> Bool { @cues.size >= most_ticks }
+
+// Adds a tick. If there's no room for the cue's moves, they're left for the next one.
+pub fn Skit.add(edit self, cue: Cue) {
+  require not @is_full()
+
+  claim identical(@start, old @start)
+  claim @cues.size == old @cues.size + 1 and identical(@cues[..old @cues.size], old @cues)
+  claim @cues[old @cues.size].skin == cue.skin and @cues[old @cues.size].held == cue.held
+
+  // The magnets never fall more than one tick behind the player.
+  claim if old @has_room_for(17) { identical(@cues[old @cues.size], cue) }
+  claim identical(@cues[old @cues.size], cue) or @has_room_for(17)
+
+  @cues.push(if @has_room_for(cue.size()) { cue } else { Cue { skin: cue.skin, held: cue.held } })
+}
+
+fn Skit.has_room_for(self, bytes: Int) -> Bool {
+  @cues.sum(cue => cue.size()) + bytes <= room_for(@cues.size + 1)
+}
+
+// The magnet that was in the player's hand after so many ticks.
+pub fn Skit.held_at(self, tick: Int) -> Color? {
+  if tick == 0 { none } else { @cues[tick - 1].held }
+}
+
+// Its length, to the nearest tenth of a second.
+pub fn Skit.tenths(self) -> Int { max(1, (@ticks() + ticks_per_tenth / 2) / ticks_per_tenth) }
+
+// The last tenth stands for the very end.
+pub fn Skit.tick_at(self, tenth: Int) -> Int {
+  require tenth >= 0
+
+  claim 0 <= result <= @ticks()
+
+  if tenth >= @tenths() { @ticks() } else { tenth * ticks_per_tenth }
+}
+
+pub fn Skit.tenth_at(self, tick: Int) -> Int {
+  if tick >= @ticks() { @tenths() } else { min(tick / ticks_per_tenth, @tenths() - 1) }
+}
+
+// As in "8 s" or "0.5 s".
+pub fn in_seconds(tenths: Int) -> Text {
+  if tenths % 10 == 0 { "{tenths / 10} s" } else { "{tenths / 10}.{tenths % 10} s" }
+}

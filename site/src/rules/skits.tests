@@ -1,0 +1,71 @@
+import ./magnets { Magnets }
+import ./reading
+import ./stage { point }
+
+// A brow that's on its way to the red magnet.
+pub fn in_flight() -> Scene {
+  var scene = Scene {}
+  scene.magnets.lead(:red, point(250.1, 190.3))
+  for _ in 0..30 { scene.step() }
+
+  scene
+}
+
+// Hands that move the first few magnets, and change their distances, in every tick.
+pub fn juggling(tick: Int, count: Int) -> Scene {
+  var hands = Scene {}
+  for index, color in Color.all[..count] {
+    angle = F64(tick) / 9.0 + F64(index) * 1.6
+    hands.magnets.move(color, point(angle.cos(), angle.sin()) * 170.0 + 400.0)
+    hands.magnets.set_gap(color, 10 + (tick + 20 * index) % 60)
+  }
+
+  hands
+}
+
+test "a skit starts from the face as it stands, with the liquid still moving" {
+  scene = in_flight()
+  start = Skit(scene).start
+  expect reading.of(start.liquid.drops) == reading.of(scene.liquid.drops)
+  expect start.magnets.get(:red).spot == point(250.0, 190.25)
+  expect scene.liquid.velocities.any(it => it.length() > 200.0)
+  for index, velocity in scene.liquid.velocities {
+    expect (start.liquid.drops[index] - scene.liquid.drops[index]).max_abs_component() <= 0.125
+    expect (start.liquid.velocities[index] - velocity).max_abs_component() <= 0.25
+  }
+}
+
+test "two magnets are followed in every tick, and three or four are never two ticks behind" {
+  count = each(1..=4)
+  var skit = Skit(Scene {}), followed = Magnets(), was_behind = false
+  for tick in 0..most_ticks {
+    hands = juggling(tick, count)
+    skit.add(Cue.between(followed, hands, none))
+    for index, move in skit.cues[tick].moves {
+      if move is some(magnet) { followed.put(Color.all[index], magnet) }
+    }
+
+    is_behind = followed != hands.magnets.snapped()
+    expect not (is_behind and (was_behind or count <= 2))
+    was_behind = is_behind
+  }
+
+  expect skit.is_full()
+}
+
+pub fn idle_for(ticks: Int) -> Skit {
+  var skit = Skit(Scene {})
+  for _ in 0..ticks { skit.add(Cue { skin: :slick, held: none }) }
+
+  skit
+}
+
+test "a skit's length is rounded to a tenth, and the last tenth is its very end" {
+  (ticks, length) = each((1, "0.1 s"), (477, "8 s"), (482, "8 s"), (483, "8.1 s"), (900, "15 s"))
+  skit = idle_for(ticks)
+  expect in_seconds(skit.tenths()) == length
+  expect skit.tick_at(skit.tenths()) == ticks and skit.tenth_at(ticks - 1) < skit.tenths()
+  for tenth in 0..skit.tenths() {
+    expect skit.tick_at(tenth) == 6 * tenth and skit.tenth_at(6 * tenth) == tenth
+  }
+}
