@@ -1,7 +1,8 @@
 // A skit's time passes in ticks, and a cue says what the player did in one of them.
 import ./forces { Skin }
 import ./liquid
-import ./magnets { Color, Magnet, Magnets }
+import ./magnets { Color, Gap, Magnet, Magnets }
+import ./poses
 import ./scenes { Scene }
 
 pub const ticks_per_second = 60
@@ -28,6 +29,44 @@ pub fn Cue.size(self) -> Int {
   claim 1 <= result <= 17
 
   1 + 4 * @moves.count(move => move is not none)
+}
+
+// In a code, a cue's first byte has a bit for each magnet that moves, one for sticky skin, and then
+// the held magnet's number, counting from 1. A point and a gap follow for each move.
+const sticky_bit = 4
+const held_shift = 5
+
+pub fn Cue.bytes(self) -> List<u8> {
+  claim result.size == @size()
+
+  var head = (@held.map(color => Int(color) + 1) else 0) << held_shift, places = List<u8>()
+  if @skin == :sticky { head += 1 << sticky_bit }
+  for index, move in @moves {
+    magnet = move else continue
+    head += 1 << index
+    places.extend(poses.packed(magnet.spot))
+    places.push(u8(magnet.gap))
+  }
+
+  [u8(head)] + places
+}
+
+// The cue that `bytes` start with.
+pub fn Cue.read(bytes: [u8]) -> Cue? {
+  head = Int(try bytes.first())
+  var cue = Cue {
+    skin: if (head >> sticky_bit) % 2 == 1 { :sticky } else { :slick },
+    held: Color.all.get((head >> held_shift) - 1),
+  }
+
+  for index in 0..4 {
+    if (head >> index) % 2 == 0 { continue }
+    at = cue.size()
+    gap = try Gap.of(try bytes.get(at + 3))
+    cue.moves[index] = Magnet { spot: poses.unpacked(bytes[at..]), gap }
+  }
+
+  cue
 }
 
 // The scene one tick later. Recording and playing both move the liquid by this and nothing else.

@@ -32,6 +32,7 @@ pub fn spoken(caption: Str, mood: Mood) -> Text {
 pub fn Pose.code(self) -> Text {
   claim codec.from_base64_exact(result, codec.base64_url_safe) is some(bytes)
     and has_drops(bytes, @scene.liquid.drops)
+  claim result.size <= 2744
 
   var bytes: List<u8> = [version, if @scene.skin == :sticky { 1 } else { 0 }]
   for magnet in @scene.magnets.all {
@@ -79,12 +80,12 @@ fn magnets_in(bytes: [u8]) -> Magnets {
   found
 }
 
-fn packed(at: Point) -> [u8; 3] {
+pub fn packed(at: Point) -> [u8; 3] {
   both = stage.quarters(at.x) * 4096 + stage.quarters(at.y)
   [u8.wrap(both >> 16), u8.wrap(both >> 8), u8.wrap(both)]
 }
 
-fn unpacked(bytes: [u8]) -> Point {
+pub fn unpacked(bytes: [u8]) -> Point {
   both = Int(bytes[0]) * 65536 + Int(bytes[1]) * 256 + Int(bytes[2])
   stage.from_quarters(both / 4096, both % 4096)
 }

@@ -26,6 +26,12 @@ pub fn Skit.new(scene: Scene) -> Skit {
   Skit { start: Scene { ..scene, liquid: rounded, magnets: scene.magnets.snapped() }, cues: [] }
 }
 
+// None if it would be too long or too busy.
+pub fn Skit.of(take start: Scene, take script: List<Cue>) -> Skit? {
+  if script.size > most_ticks or script.sum(cue => cue.size()) > room_for(script.size) { return none }
+  Skit { start, cues: script }
+}
+
 // A velocity is rounded and coded as if it were a place, which keeps it to half a unit a second.
 pub fn as_place(velocity: Point) -> Point { velocity / 2.0 + 512.0 }
 

@@ -1,0 +1,79 @@
+// A skit is saved and shared with its caption, as a code that's safe in a link.
+//
+// The code is "skit.", the code of a pose that has the first scene and the caption, a dot, and the
+// base64 of these bytes: a version, a velocity for each drop, the number of cues, the cues, and a
+// checksum of the pose's code and those bytes.
+import codec
+import crc { crc32 }
+import ./cues { Cue }
+import ./liquid { drop_count }
+import ./poses { Pose }
+import ./skits { Skit }
+
+pub data Captioned { skit: Skit, caption: Text }
+
+pub const prefix = "skit."
+
+// A change to how the liquid flows would change every skit that's been sent, and needs a new
+// version.
+const version = 1
+const velocities_start = 1
+const count_start = velocities_start + 3 * drop_count
+const cues_start = count_start + 2
+const checksum_size = 4
+
+pub fn Captioned.code(self) -> Text {
+  claim result.size <= 16_000
+
+  var bytes: List<u8> = [version]
+  for done, velocity in @skit.start.liquid.velocities {
+    invariant bytes.size == velocities_start + 3 * done
+
+    bytes.extend(poses.packed(skits.as_place(velocity)))
+  }
+
+  bytes.put_be16(u16(@skit.ticks()))
+  for done, cue in @skit.cues {
+    invariant bytes.size == cues_start + @skit.cues[..done].sum(it => it.size())
+
+    bytes.extend(cue.bytes())
+  }
+
+  sealed(Pose { scene: @skit.start, caption: @caption }.code(), bytes)
+}
+
+fn sealed(pose_code: Str, take bytes: List<u8>) -> Text {
+  bytes.put_be32(checksum(pose_code, bytes))
+  "{prefix}{pose_code}.{codec.base64_url(bytes)}"
+}
+
+fn checksum(pose_code: Str, bytes: [u8]) -> u32 { crc32(crc32(0, pose_code), bytes) }
+
+// Anyone can write a code, with a good checksum too, so this trusts nothing in it.
+pub fn Captioned.from_code(code: Str) -> Captioned? {
+  (pose_code, some(motion)) = (try code.strip_prefix(prefix)).cut('.') else return none
+  bytes = try codec.from_base64_exact(motion, codec.base64_url_safe)
+  end = bytes.size - checksum_size
+  if end < cues_start or bytes[0] != version { return none }
+  if bytes.be32(end) != checksum(pose_code, bytes[..end]) { return none }
+
+  var first = try Pose.from_code(pose_code)
+  first.scene.liquid.set_moving(List.filled_by(drop_count, drop => {
+    skits.as_velocity(poses.unpacked(bytes[velocities_start + 3 * drop..]))
+  }))
+
+  script = try cues_in(bytes[cues_start..end], try bytes.be16(count_start))
+  Captioned { skit: try Skit.of(first.scene, script), caption: first.caption }
+}
+
+// None unless the bytes are exactly that many cues.
+fn cues_in(bytes: [u8], count: Int) -> List<Cue>? {
+  var script = List<Cue>(), at = 0
+  for _ in 0..count {
+    cue = try Cue.read(bytes[at..])
+    at += cue.size()
+    script.push(cue)
+  }
+
+  if at == bytes.size { script } else { none }
+}

@@ -1,0 +1,83 @@
+import ./forces { Skin }
+import ./magnets { Color, Magnets }
+import ./reels { Reel }
+import ./scenes { Scene }
+import ./skits { idle_for, in_flight, juggling }
+import ./stage { point }
+
+test "whatever is done in a skit, it reads back exactly" (
+  acts: List<(Color, u16, u16, u8, Skin, Color?)>,
+  caption: Text,
+) {
+  var hands = in_flight()
+  var skit = Skit(hands), were = Magnets()
+  for index, (color, x, y, gap, skin, held) in acts {
+    if skit.is_full() { break }
+    if index % 3 == 0 { were = hands.magnets.snapped() }
+    hands.magnets.move(color, point(F64(x), F64(y)) / 70.0)
+    hands.magnets.set_gap(color, gap)
+    hands.skin = skin
+    skit.add(Cue.between(were, hands, held))
+  }
+
+  sent = Captioned { skit, caption: caption.first_bytes(240) }
+  expect Captioned.from_code(sent.code()) == sent
+}
+
+test "the busiest skit, with the longest caption, fits in a link and reads back" {
+  var skit = Skit(in_flight())
+  for tick in 0..900 { skit.add(Cue.between(Magnets(), juggling(tick, 4), :green)) }
+
+  sent = Captioned { skit, caption: "🧲".repeat(60) }
+  expect 15_900 < sent.code().size <= 16_000
+  expect Captioned.from_code(sent.code()) == sent
+}
+
+test "a code that's cut short anywhere, or has any character changed, is refused" {
+  set_time_limit(120s)
+  code = Captioned { skit: idle_for(20), caption: "Mine." }.code()
+  for at in 0..code.size {
+    expect Captioned.from_code(code[..at]) is none and Pose.from_code(code[..at]) is none
+    other = if code[at] == 'A' { "B" } else { "A" }
+    expect Captioned.from_code("{code[..at]}{other}{code[at + 1..]}") is none
+  }
+}
+
+// A code with a good checksum, in which every byte of the liquid and the magnets is `filler`.
+pub fn forged(count: u16, script: [u8], filler: u8 = 100, its_version: u8 = 1) -> Text {
+  var bytes = [its_version] + List.filled(1800, filler)
+  bytes.put_be16(count)
+  sealed(codec.base64_url([u8(1)] + List.filled(1817, filler)), bytes + script)
+}
+
+test "a forged skit is refused if it's too long, too busy, miscounted or from another version" {
+  all_four: List<u8> = [15] + List.filled(16, u8(50))
+  expect Captioned.from_code(forged(900, List.filled(900, u8(0)))) is not none
+  expect Captioned.from_code(forged(901, List.filled(901, u8(0)))) is none
+  expect Captioned.from_code(forged(1, all_four)) is not none
+  expect Captioned.from_code(forged(2, all_four + all_four)) is none
+  expect Captioned.from_code(forged(1, all_four[..16])) is none
+  expect Captioned.from_code(forged(1, [0, 0])) is none
+  expect Captioned.from_code(forged(3, [0, 0])) is none
+  expect Captioned.from_code(forged(1, [1, 50, 50, 50, 9])) is none
+  expect Captioned.from_code(forged(1, [0], its_version: 2)) is none
+}
+
+test "a forged skit can't put anything off the stage" {
+  filler: u8 = each(0, 100, 255)
+  place = [filler, filler, filler, 10]
+  script = concat([[u8(255)], place, place, place, place, [u8(0)]])
+  opened = Captioned.from_code(forged(2, script, filler)) else panic("it's unreadable")
+  var reel = Reel(opened.skit)
+  for _ in 0..2 {
+    reel.advance()
+    expect reel.scene.liquid.drops.count(stage.holds) == 600
+    expect Color.all.all(color => stage.holds(reel.scene.magnets.horseshoe(color)))
+  }
+}
+
+test "no bytes make the reader panic" (count: u8, script: List<u8>) {
+  if Captioned.from_code(forged(count % 8, script)) is some(opened) {
+    expect opened.skit.ticks() == count % 8
+  }
+}
