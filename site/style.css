@@ -83,12 +83,34 @@ main > header p { margin: 0.35rem 0 0 }
   .handle:hover:not(:active) { box-shadow: inset 0 0 0 2px #fffb }
 }
 
-.controls { grid-area: controls; display: grid; align-content: start; gap: 0.9rem }
+.controls { grid-area: controls; display: flex; flex-direction: column; gap: 0.9rem }
 .controls section { display: grid; gap: 0.5rem; padding-top: 0.75rem; border-top: 1px solid #8884 }
 .controls h2 { margin: 0; font-size: 1rem }
 .controls :where(button:not(.primary, .plain)) { background: light-dark(var(--paper), #303a3b); box-shadow: 0 0 0 1px #8883 }
 .controls :where(button:not(.primary, .plain)):hover { box-shadow: 0 0 0 1px #888 }
 .hint { margin: 0; font-size: 0.8rem; opacity: 0.75 }
+
+/* It stays beside the face while the other controls scroll under it. */
+.controls .transport {
+  grid-template-columns: repeat(4, auto);
+  gap: 0.25rem 0.4rem;
+  position: sticky;
+  top: 0;
+  z-index: 1;
+  margin-bottom: -0.65rem;
+  background: var(--wall);
+  box-shadow: 0.5rem 0 var(--wall), -0.5rem 0 var(--wall);
+}
+
+.transport ~ section * { scroll-margin-top: 5.5rem }
+.transport button { gap: 0.3rem; padding-inline: 0.4rem }
+.transport svg { width: 0.75rem; height: 0.75rem; fill: currentColor }
+#record svg, .timeline .recording { color: light-dark(#b92c1f, #ff9d92) }
+
+/* The time keeps its room whatever it says, so that the slider stays put. */
+.timeline { grid-column: 1 / -1; display: flex; align-items: center; justify-content: end; gap: 0.4rem; height: 2rem }
+.timeline span { flex: 0 0 5rem; font-size: 0.8rem; font-variant-numeric: tabular-nums; text-align: right; white-space: nowrap }
+.timeline .recording { font-weight: 600 }
 
 .distances { display: grid; grid-template-columns: 1fr 1fr; gap: 0.25rem 1.25rem }
 .distances label { gap: 0 }
@@ -146,4 +168,8 @@ main > header p { margin: 0.35rem 0 0 }
   main { grid-template: "title" "portrait" "controls" / minmax(0, 44rem); padding: 0.75rem }
   h1 { font-size: 1.4rem }
   .portrait { position: static; padding: 0.4rem 0.4rem 0 }
+  .controls .transport { position: static; padding-top: 0; border: none }
+
+  /* There's room for a long caption, so that the buttons under it stay put when it appears. */
+  .portrait figcaption { min-height: 4.75rem }
 }

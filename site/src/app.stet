@@ -6,6 +6,7 @@ import ./sharing
 import ./views/controls { Census, Distances, Tricks }
 import ./views/keeping { Keeping }
 import ./views/picture { Picture }
+import ./views/transport { Transport }
 
 const config = site.Config { base: "./", wasm: ["site/src/paint/gloss"] }
 
@@ -13,6 +14,14 @@ task follow_address {
   restart on router.fragment()
 
   sharing.open_link(router.fragment())
+}
+
+table line_about(activity: play.Activity) -> Str {
+  :flowing      => ""
+  :recording(_) => "Recording a skit."
+  :posing       => "Pose held. Touch a magnet to wake it."
+  :playing      => "Skit playing. Touch a magnet to take over."
+  :paused       => "Skit held. Touch a magnet to wake it."
 }
 
 view Page() {
@@ -25,12 +34,11 @@ view Page() {
       <Picture/>
       <figcaption>
         <strong role="status">{play.mood.label}</strong><q>{play.words}</q>
-        <small role="status">
-          if play.is_held { "Pose held. Touch a magnet to wake it." }
-        </small>
+        <small role="status">{line_about(play.activity)}</small>
       </figcaption>
     </figure>
     <div class="controls">
+      <Transport/>
       <Distances/>
       <Tricks/>
       <Census/>

@@ -75,3 +75,35 @@ pub fn drag(tab: BrowserTab, magnet: Str, x: F64, y: F64) {
 }
 
 pub fn mood(tab: BrowserTab) -> Text { tab.texts(css("figcaption strong")).join("") }
+
+// Two moments are the same if this is.
+pub fn copied_code(tab: BrowserTab, button: Str = "Copy link") -> Text {
+  tab.click(button)
+  (tab.copied() else panic("nothing was copied")).cut('#').1 else panic("the link has no code")
+}
+
+pub fn counts(tab: BrowserTab) -> List<Text> { tab.texts(css(".census dt + dd")) }
+
+pub fn gaps(tab: BrowserTab) -> List<Text> { tab.texts(css(".distances small")) }
+
+pub fn words(tab: BrowserTab) -> Text { tab.texts(css("figcaption q")).join("") }
+
+pub fn line_under(tab: BrowserTab) -> Text { tab.texts(css("figcaption small")).join("") }
+
+pub fn timer(tab: BrowserTab) -> Text { tab.texts(css("[role=timer]")).join("") }
+
+pub const recording_line = "Recording a skit."
+pub const playing_line = "Skit playing. Touch a magnet to take over."
+pub const held_line = "Skit held. Touch a magnet to wake it."
+
+// The page with an 8 s skit, in which he loses both brows and gets them back.
+pub fn open_with_skit() -> BrowserTab {
+  tab = open_page()
+  tab.click("Record")
+  tab.click("Bereft")
+  wait(4s)
+  tab.click("Deadpan")
+  wait(4s)
+  tab.click("Stop")
+  tab
+}

@@ -1,34 +1,74 @@
 // The scene that's on the page, and all that can change it.
+import ./rules/cues { ticks_per_second }
 import ./rules/forces { Skin }
 import ./rules/liquid { step_seconds }
 import ./rules/magnets { Color, Magnets }
 import ./rules/mood as moods
 import ./rules/poses { Pose }
 import ./rules/reading
+import ./rules/reels { Reel }
 import ./rules/scenes { Scene }
 import ./rules/settling { Watch }
+import ./rules/skits { Skit }
 import ./rules/stage { Point }
 import ./rules/tricks { Performance, Trick }
 
+// The liquid is in the player's hands in the first two. A pose that's restored, or a moment of a
+// skit that's paused, stays as it is until the player stirs it.
+pub type Activity = flowing | recording(Reel) | posing | playing | paused
+
+// These are the most seconds that one frame counts for. Below 20 frames a second the liquid slows
+// down, but a skit has to keep time.
+pub const longest_frame = 0.05
+const longest_skit_frame = 0.25
+
 pub var scene = Scene {}
 pub var caption = ""
+pub var activity = Activity.flowing
+
+// The skit that was finished last.
+pub var reel: Reel? = none
+
 var performance: Performance? = Performance(tricks.opening, Magnets())
 var watch = Watch(Scene {}.liquid.drops)
 var seconds_owed = 0.0
+var ticks_owed = 0.0
 
-// A pose that's restored stays as it was saved, until the player stirs it.
-pub var is_held = false
+pub live is_held = @activity is :posing | :paused
+pub live is_recording = @activity is :recording(_)
+pub live is_playing = @activity is :playing
+pub live shows_skit = @activity is :playing | :paused
 
 pub live face = reading.of(@scene.liquid.drops)
 pub live mood = moods.of(@face)
-pub live words = poses.spoken(@caption, @mood)
+
+// The caption is a skit's punchline.
+pub live words = poses.spoken(if @is_playing { "" } else { @caption }, @mood)
 
 // Lets time pass, and says whether anything may have moved.
-pub fn advance(seconds: F64) -> Bool {
+pub fn advance(seconds: F64, in_hand: Color?) -> Bool {
   if @watch.has_settled() { return false }
-  if not @is_held { flow(seconds) }
-  @watch.observe(@scene.liquid.drops, seconds)
+  if @is_recording {
+    record_for(min(seconds, longest_skit_frame), in_hand)
+  } else if @is_playing {
+    play_for(min(seconds, longest_skit_frame))
+  } else if not @is_held {
+    flow(min(seconds, longest_frame))
+  }
+
+  @watch.observe(@scene.liquid.drops, min(seconds, longest_frame))
   true
+}
+
+// Where the magnet is that his eyes follow.
+pub fn distraction(in_hand: Color?) -> Point? {
+  color = match @activity {
+    :flowing | :recording(_) => in_hand
+    :posing => none
+    else => if @reel is some(reel) { reel.skit.held_at(reel.tick) } else { none }
+  }
+
+  @scene.magnets.horseshoe(try color)
 }
 
 fn flow(seconds: F64) {
@@ -47,9 +87,10 @@ fn continue_trick(seconds: F64) {
   @watch.restart()
 }
 
-// Touching a magnet, a distance, the switch or a trick wakes the liquid, and ends any trick.
+// Touching a magnet, a distance, the switch or a trick wakes the liquid, ends any trick, and takes
+// over from a skit.
 pub fn stir() {
-  @is_held = false
+  if not @is_recording { @activity = :flowing }
   @watch.restart()
   @performance = none
 }
@@ -81,11 +122,81 @@ pub fn set_skin(skin: Skin) {
 
 pub fn set_caption(text: Str) { @caption = text }
 
-pub fn pose() -> Pose { Pose { scene: @scene, caption: @caption } }
+// While recording, the magnets may be a tick ahead of the skit, and a still is a moment of the
+// skit.
+pub fn pose() -> Pose {
+  present = if @activity is :recording(recorded) { recorded.scene } else { @scene }
+  Pose { scene: present, caption: @caption }
+}
 
 pub fn restore(saved: Pose) {
   stir()
   @scene = saved.scene
   @caption = saved.caption
-  @is_held = true
+  @activity = :posing
+}
+
+// This leaves a trick to go on.
+pub fn record() {
+  blank = Reel(Skit(@scene))
+  @scene = blank.scene
+  @activity = :recording(blank)
+  @ticks_owed = 0.0
+  @watch.restart()
+}
+
+fn record_for(seconds: F64, in_hand: Color?) {
+  continue_trick(seconds)
+  for _ in 0..ticks_in(seconds) { record_tick(in_hand) }
+}
+
+fn record_tick(in_hand: Color?) {
+  :recording(recorded) = edit @activity else return
+  recorded.record(@scene, in_hand)
+
+  // A move that had no room in this tick has to be kept for the next.
+  @scene.liquid = recorded.scene.liquid
+  if recorded.has_taken_in(@scene) { @scene.magnets = recorded.scene.magnets }
+  if recorded.skit.is_full() { stop() }
+}
+
+// A tick comes a little early, so that frames of about its length get one each.
+fn ticks_in(seconds: F64) -> Int {
+  @ticks_owed += seconds * ticks_per_second
+  whole = (@ticks_owed + 0.25).floor().to_int_clamped(low: 0)
+  @ticks_owed -= F64(whole)
+  whole
+}
+
+pub fn stop() {
+  :recording(recorded) = @activity else return
+  var finished = recorded
+  finished.catch_up(@scene)
+  @reel = finished
+  show_skit(:paused)
+}
+
+pub fn play() {
+  is_resuming = @shows_skit
+  if edit @reel is some(reel) and (reel.is_at_end() or not is_resuming) { reel.seek(0) }
+  @ticks_owed = 0.0
+  show_skit(:playing)
+}
+
+fn play_for(seconds: F64) {
+  ticks = ticks_in(seconds)
+  some(played) = edit @reel else return
+  for _ in 0..min(ticks, played.skit.ticks() - played.tick) { played.advance() }
+
+  show_skit(if played.is_at_end() { :paused } else { :playing })
+}
+
+pub fn pause() { @activity = :paused }
+
+// Puts the reel's moment on the stage.
+fn show_skit(next: Activity) {
+  shown = @reel else return
+  stir()
+  @scene = shown.scene
+  @activity = next
 }

@@ -1,15 +1,10 @@
 import test_tabs { BrowserTab, css, wait }
-import ./helpers { drag, is_eye_white_at, mood, move_pointer, open_at, open_page, wake }
+import ./helpers { copied_code, drag, is_eye_white_at, mood, move_pointer, open_at, open_page, wake }
 import ./rules/grooves
 import ./rules/liquid { Liquid }
 import ./rules/stage { point }
 
 with test_tabs
-
-fn copied_code(tab: BrowserTab) -> Text {
-  tab.click("Copy link")
-  (tab.copied() else panic("nothing was copied")).cut('#').1 else panic("the link has no code")
-}
 
 fn says_held(tab: BrowserTab) -> Bool { tab.is_visible("Pose held. Touch a magnet to wake it.") }
 

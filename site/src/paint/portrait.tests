@@ -179,6 +179,34 @@ test "both eyes are drawn following the magnet that's held" {
   expect eyes.map(eye => pupil_of(tab, eye)).all(at => at.x < -9.0 and at.y < -6.0)
 }
 
+test "in a skit, playing or paused, his eyes follow the magnet that was held" {
+  set_time_limit(120s)
+  tab = open_with_brows_raised(60.0, 60.0)
+  eye = point(302.0, 384.0)
+  staring = pupil_of(tab, eye)
+  tab.click("Record")
+  for magnet in ["Green magnet", "Red magnet"] {
+    tab.hover(magnet)
+    tab.pointer_down()
+    wait(600ms)
+    tab.pointer_up()
+  }
+
+  wait(400ms)
+  tab.click("Stop")
+  tab.click("Play")
+  wait(400ms)
+  expect pupil_of(tab, eye).x > 9.0
+  wait(600ms)
+  expect pupil_of(tab, eye).x < -9.0
+  tab.click("Pause")
+  wait(400ms)
+  expect pupil_of(tab, eye).x < -9.0
+  tab.click("Play")
+  wait(1s)
+  expect pupil_of(tab, eye) == staring
+}
+
 // This looks at every frame, since `becomes_true` can step right over a blink.
 fn blinks_within_six_seconds(tab: BrowserTab) -> Bool {
   for _ in 0..120 {

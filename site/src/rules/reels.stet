@@ -45,6 +45,16 @@ pub fn Reel.record(edit self, hands: Scene, held: Color?) {
   @advance()
 }
 
+// Records what was done since the last tick, so that Stop loses nothing.
+pub fn Reel.catch_up(edit self, hands: Scene) {
+  require @is_at_end()
+
+  for _ in 0..2 {
+    if @skit.is_full() or @has_taken_in(hands) { return }
+    @record(hands, @skit.held_at(@tick))
+  }
+}
+
 // Whether the magnets and the switch have caught up with `hands`.
 pub fn Reel.has_taken_in(self, hands: Scene) -> Bool {
   @scene.magnets == hands.magnets.snapped() and @scene.skin == hands.skin

@@ -72,3 +72,12 @@ test "the liquid flows in a recording just as it does without one" {
     expect reel.scene == hands and reel.has_taken_in(hands)
   }
 }
+
+test "catching up takes in the last move, even when the skit is as busy as it can be" {
+  var reel = performed(List.filled(each(0..4), Act.juggle)).0
+  hands = Scene { ..juggling(50, 4), skin: :sticky }
+  reel.catch_up(hands)
+  ticks = reel.tick
+  reel.catch_up(hands)
+  expect reel.has_taken_in(hands) and reel.tick == ticks
+}

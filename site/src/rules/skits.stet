@@ -28,7 +28,10 @@ pub fn Skit.new(scene: Scene) -> Skit {
 
 // None if it would be too long or too busy.
 pub fn Skit.of(take start: Scene, take script: List<Cue>) -> Skit? {
-  if script.size > most_ticks or script.sum(cue => cue.size()) > room_for(script.size) { return none }
+  if script.size > most_ticks or script.sum(cue => cue.size()) > room_for(script.size) {
+    return none
+  }
+
   Skit { start, cues: script }
 }
 

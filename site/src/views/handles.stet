@@ -13,8 +13,8 @@ const wheel_pixels_per_millimeter = 20.0
 
 var held: List<Color> = []
 
-// Where the magnet that was picked up last is, while it's held.
-pub live held_horseshoe = @held.last().map(color => play.scene.magnets.horseshoe(color))
+// The magnet that was picked up last, while it's held.
+pub live in_hand = @held.last()
 
 pub view Handle(color: Color) {
   var pointers = gestures.Pointers.new()

@@ -9,6 +9,8 @@ import ./handles { Handle }
 // More pixels than this across cost frames, and don't look much sharper.
 const most_pixels = 1200
 
+var was_hidden = false
+
 pub view Picture() {
   <div class="stage">
     <canvas
@@ -24,23 +26,26 @@ fn animate(canvas: HTMLCanvasElement) {
   var easel = fitted_easel(canvas)
   var look = Look.of(play.face)
   var was_blinking = false
+  document.on_visibilitychange(_ => @was_hidden = true)
   var last_frame = await Window.next_frame()
   loop {
     now = await Window.next_frame()
 
-    // A hidden tab gets no frames, and shouldn't catch up all at once.
-    seconds = min(now - last_frame, 50.0) / 1000.0
+    // A hidden tab gets no frames, and its time doesn't count.
+    seconds = if @was_hidden { 0.0 } else { (now - last_frame) / 1000.0 }
+    @was_hidden = false
     last_frame = now
 
     is_resized = pixels_across(canvas) != canvas.width
     if is_resized { easel = fitted_easel(canvas) }
-    has_moved = play.advance(seconds)
+    has_moved = play.advance(seconds, handles.in_hand)
     if has_moved { easel.shade_liquid(play.scene) }
 
+    distraction = play.distraction(handles.in_hand)
     if play.is_held {
-      look = Look.of(play.face)
+      look = Look.of(play.face, distraction)
     } else {
-      look.melt_toward(play.face, handles.held_horseshoe, seconds)
+      look.melt_toward(play.face, distraction, min(seconds, play.longest_frame))
     }
 
     shut = blink_at(now)

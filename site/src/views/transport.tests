@@ -1,0 +1,233 @@
+import test_tabs { BrowserTab, css, wait }
+import ../helpers {
+  copied_code, counts, drag, gaps, held_line, is_liquid_at, line_under, mood, open_at, open_page,
+  open_with_skit, place_of, playing_line, recording_line, timer, words,
+}
+import ../rules/poses { Pose }
+import ../rules/skits { in_flight }
+
+with test_tabs
+
+const switch = "Liquid stays where you drop it"
+
+test "a skit is held at its end, and plays back after the page has gone to rest" {
+  set_time_limit(5m)
+  tab = open_with_skit()
+  last = copied_code(tab)
+  expect timer(tab).ends_with("8 s") and line_under(tab) == held_line
+  expect mood(tab) == "Deadpan" and counts(tab) == ["180", "180", "240", "0"]
+  wait(30s)
+  expect copied_code(tab) == last
+
+  tab.click("Play")
+  wait(3500ms)
+  expect mood(tab) == "Bereft" and counts(tab)[3] == "360" and is_liquid_at(tab, 100, 215)
+  expect gaps(tab) == ["18 mm", "18 mm", "100 mm", "100 mm"]
+  wait(4400ms)
+  expect line_under(tab) == playing_line
+  wait(200ms)
+  expect line_under(tab) == held_line and copied_code(tab) == last
+}
+
+test "a key takes over from a skit, which then plays from the start as it was" {
+  set_time_limit(5m)
+  tab = open_with_skit()
+  last = copied_code(tab)
+  tab.click("Play")
+  wait(3500ms)
+  tab.press_in("Yellow magnet", "right")
+  wait(5s)
+  expect mood(tab) == "Bereft" and line_under(tab) == ""
+  expect gaps(tab) == ["18 mm", "18 mm", "20 mm", "100 mm"]
+
+  tab.click("Play")
+  expect mood(tab) == "Deadpan"
+  for _ in 0..8 {
+    expect place_of(tab, "Yellow magnet") == (70, 720) and line_under(tab) == playing_line
+    wait(1s)
+  }
+
+  expect copied_code(tab) == last
+}
+
+test "a recording takes in a trick that's under way, the switch and taps" {
+  set_time_limit(5m)
+  tab = open_page()
+  tab.click("Bereft")
+  wait(1500ms)
+  before = (counts(tab), gaps(tab), place_of(tab, "Red magnet"))
+  tab.click("Record")
+  expect (counts(tab), gaps(tab), place_of(tab, "Red magnet")) == before
+  wait(3s)
+  tab.click(switch)
+  tab.tap("Red magnet")
+  tab.tap("Blue magnet")
+  wait(2s)
+  tab.click("Stop")
+  last = copied_code(tab)
+
+  tab.click("Play")
+  expect (counts(tab), gaps(tab), place_of(tab, "Red magnet")) == before
+  wait(2950ms)
+  expect place_of(tab, "Red magnet") == (40, 110) and not tab.is_checked(switch)
+  wait(100ms)
+  expect tab.is_checked(switch)
+  wait(2s)
+  expect copied_code(tab) == last and mood(tab) == "Bereft" and counts(tab)[3] == "360"
+  expect gaps(tab) == ["100 mm", "100 mm", "100 mm", "100 mm"]
+}
+
+// The page with a 1 s skit, in which a brow goes up.
+fn open_with_short_skit() -> BrowserTab {
+  tab = open_page()
+  tab.click("Record")
+  drag(tab, "Red magnet", 220, 110)
+  wait(1s)
+  tab.click("Stop")
+  tab
+}
+
+test "Pause holds the moment and shows the caption, and Play goes on from there" {
+  set_time_limit(120s)
+  tab = open_with_short_skit()
+  tab.click("Play")
+  tab.type("Caption", "Hm.")
+  wait(600ms)
+  expect words(tab) == "Go on."
+  moment = copied_code(tab)
+  tab.click("Pause")
+  wait(1s)
+  expect words(tab) == "Hm." and copied_code(tab) == moment and line_under(tab) == held_line
+
+  tab.click("Play")
+  wait(350ms)
+  expect words(tab) == "Go on."
+  wait(50ms)
+  expect words(tab) == "Hm." and line_under(tab) == held_line
+}
+
+test "a skit keeps time, and has the same moments, at any frame rate" {
+  set_time_limit(120s)
+  tab = open_with_short_skit()
+  var seen = List<(Text, Text)>()
+  for rate in [20, 4, 10, 100] {
+    tab.set_frame_rate(rate)
+    wait(500ms)
+    tab.click("Play")
+    wait(500ms)
+    middle = copied_code(tab)
+    wait(500ms)
+    seen.push((middle, copied_code(tab)))
+    expect line_under(tab) == held_line and seen.last() == seen.first()
+  }
+
+  expect seen[0].0 != seen[0].1
+}
+
+test "the seconds count down, and a hidden tab's don't count, in recording or in playing" {
+  set_time_limit(120s)
+  tab = open_page()
+  tab.click("Record")
+  expect timer(tab) == "15 s left" and line_under(tab) == recording_line
+  wait(1s)
+  tab.hide()
+  wait(20s)
+  tab.show()
+  wait(950ms)
+  expect timer(tab) == "14 s left"
+  wait(50ms)
+  expect timer(tab) == "13 s left"
+  tab.click("Stop")
+  expect timer(tab).ends_with("2 s")
+
+  tab.click("Play")
+  tab.hide()
+  wait(20s)
+  tab.show()
+  wait(1900ms)
+  expect line_under(tab) == playing_line
+}
+
+test "Record wakes a held pose, and restoring one drops the recording but not the skit" {
+  set_time_limit(120s)
+  code = Pose { scene: in_flight(), caption: "" }.code()
+  tab = open_at("/#{code}")
+  tab.click("Save pose")
+  tab.click("Record")
+  expect copied_code(tab) == code
+  wait(500ms)
+  tab.click("Stop")
+  last = copied_code(tab)
+  expect last != code
+
+  for interrupted in ["Record", "Play"] {
+    tab.click(interrupted)
+    wait(200ms)
+    tab.click(css(".album .plain"))
+    wait(200ms)
+    expect copied_code(tab) == code and tab.is_disabled("Stop") and tab.is_disabled("Pause")
+    expect line_under(tab) == "Pose held. Touch a magnet to wake it."
+  }
+
+  tab.click("Play")
+  wait(500ms)
+  expect copied_code(tab) == last
+}
+
+test "Stop keeps a move that no frame has shown yet, and ends a trick" {
+  set_time_limit(120s)
+  tab = open_page()
+  tab.click("Record")
+  tab.type("Green distance", "40")
+  tab.click("Bereft")
+  tab.click("Stop")
+  expect gaps(tab)[3] == "40 mm"
+  tab.press_in("Red magnet", "-")
+  wait(1s)
+  expect gaps(tab) == ["100 mm", "100 mm", "100 mm", "40 mm"]
+}
+
+const buttons: List<Text> = ["Record", "Stop", "Play", "Pause"]
+
+test "only the buttons that apply are enabled, and the focus goes to the next one" {
+  set_time_limit(120s)
+  tab = open_page()
+  expect buttons.filter(it => tab.is_enabled(it)) == ["Record"]
+  tab.focus("Record")
+  steps: List<(Text, List<Text>)> = [
+    ("Stop", ["Stop"]),
+    ("Play", ["Record", "Play"]),
+    ("Pause", ["Record", "Pause"]),
+    ("Play", ["Record", "Play"]),
+  ]
+
+  for (focused, enabled) in steps {
+    tab.press("enter")
+    wait(300ms)
+    expect tab.is_focused(focused) and buttons.filter(it => tab.is_enabled(it)) == enabled
+    if focused == "Stop" { wait(300ms) }
+  }
+}
+
+test "the controls are in view with the whole face, and nothing moves as they change" {
+  set_time_limit(120s)
+  tab = open_page()
+  width = each(1280, 390)
+  tab.type("Caption", "I have never been so insulted in my life, and I was there.")
+  tab.resize(width, 800)
+  tab.scroll_by(css(".stage"), 0.0, -2000.0)
+  wait(100ms)
+  parts = [css(".stage"), css(".timeline")] + buttons.map(it => css("#{it.lower_ascii()}"))
+  places = parts.map(part => tab.bounding_box(part))
+  for box in places {
+    expect box.x >= 0.0 and box.x + box.width <= F64(width)
+    expect box.y >= 0.0 and box.y + box.height <= 800.0
+  }
+
+  for button in buttons {
+    tab.click(button)
+    wait(if button == "Record" { 500ms } else { 100ms })
+    expect parts.map(part => tab.bounding_box(part)) == places
+    expect not tab.overflows_horizontally(css("html"))
+  }
+}
