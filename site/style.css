@@ -108,7 +108,8 @@ main > header p { margin: 0.35rem 0 0 }
 #record svg, .timeline .recording { color: light-dark(#b92c1f, #ff9d92) }
 
 /* The time keeps its room whatever it says, so that the slider stays put. */
-.timeline { grid-column: 1 / -1; display: flex; align-items: center; justify-content: end; gap: 0.4rem; height: 2rem }
+.timeline { grid-column: 1 / -1; display: flex; align-items: center; gap: 0.4rem; height: 2rem }
+.timeline input { flex: 1; min-width: 0 }
 .timeline span { flex: 0 0 5rem; font-size: 0.8rem; font-variant-numeric: tabular-nums; text-align: right; white-space: nowrap }
 .timeline .recording { font-weight: 600 }
 

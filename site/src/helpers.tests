@@ -92,6 +92,8 @@ pub fn line_under(tab: BrowserTab) -> Text { tab.texts(css("figcaption small")).
 
 pub fn timer(tab: BrowserTab) -> Text { tab.texts(css("[role=timer]")).join("") }
 
+pub const slider = "Moment in the skit"
+
 pub const recording_line = "Recording a skit."
 pub const playing_line = "Skit playing. Touch a magnet to take over."
 pub const held_line = "Skit held. Touch a magnet to wake it."

@@ -39,6 +39,9 @@ pub live is_recording = @activity is :recording(_)
 pub live is_playing = @activity is :playing
 pub live shows_skit = @activity is :playing | :paused
 
+// The tenth of a second that Play would go on from.
+pub live place = if @shows_skit and @reel is some(reel) { reel.skit.tenth_at(reel.tick) } else { 0 }
+
 pub live face = reading.of(@scene.liquid.drops)
 pub live mood = moods.of(@face)
 
@@ -192,6 +195,11 @@ fn play_for(seconds: F64) {
 }
 
 pub fn pause() { @activity = :paused }
+
+pub fn hold_at(tenth: Int) {
+  if edit @reel is some(reel) { reel.seek(reel.skit.tick_at(tenth)) }
+  show_skit(:paused)
+}
 
 // Puts the reel's moment on the stage.
 fn show_skit(next: Activity) {

@@ -4,11 +4,11 @@ import ../play
 import ../rules/cues { ticks_per_second }
 import ../rules/skits { in_seconds, most_ticks }
 
+live can_play = play.reel is not none and not play.is_recording
+
 // A press disables its own button, so it hands the focus to the one that's wanted next. Stop has a
 // button of its own, so that a press just after the time is up doesn't record over the skit.
 pub view Transport() {
-  live has_skit = play.reel is not none and not play.is_recording
-
   <section class="transport" aria-label="Skit">
     <button
       id="record"
@@ -32,7 +32,7 @@ pub view Transport() {
     </button>
     <button
       id="play"
-      disabled={not @has_skit or play.is_playing}
+      disabled={not @can_play or play.is_playing}
       on.click={
         play.play()
         Window.focus("pause")
@@ -57,15 +57,34 @@ pub view Transport() {
 view Timeline() {
   live tenths = play.reel.map(reel => reel.skit.tenths()) else 0
 
+  // A press that leaves the slider where it is sends no input, but still asks for that moment.
   <div class="timeline">
+    <input
+      type="range"
+      aria-label="Moment in the skit"
+      aria-valuetext="{in_seconds(play.place)} of {in_seconds(@tenths)}"
+      disabled={not @can_play}
+      min="0"
+      max={F64(@tenths) / 10.0}
+      step="0.1"
+      value={F64(play.place) / 10.0}
+      on.input={play.hold_at((value * 10.0).round().to_int_clamped(low: 0))}
+      on.click={play.hold_at(play.place)}
+      on.keydown={if is_for_slider(event) { play.hold_at(play.place) }}
+    />
     <span role="timer" class.recording={play.is_recording}>
       if play.activity is :recording(recorded) {
         "{(most_ticks - recorded.tick).ceil_div(ticks_per_second)} s left"
       } else if play.reel is none {
         "No skit yet"
       } else {
-        {in_seconds(@tenths)}
+        "{(F64(play.place) / 10.0).to_fixed(1)} / {in_seconds(@tenths)}"
       }
     </span>
   </div>
+}
+
+fn is_for_slider(event: KeyEvent) -> Bool {
+  if event.ctrl or event.meta or event.alt { return false }
+  event.key.starts_with("Arrow") or event.key is "Home" | "End" | "PageUp" | "PageDown"
 }

@@ -1,7 +1,7 @@
 import test_tabs { BrowserTab, css, wait }
 import ../helpers {
   copied_code, counts, drag, gaps, held_line, is_liquid_at, line_under, mood, open_at, open_page,
-  open_with_skit, place_of, playing_line, recording_line, timer, words,
+  open_with_skit, place_of, playing_line, recording_line, slider, timer, words,
 }
 import ../rules/poses { Pose }
 import ../rules/skits { in_flight }
@@ -14,7 +14,7 @@ test "a skit is held at its end, and plays back after the page has gone to rest"
   set_time_limit(5m)
   tab = open_with_skit()
   last = copied_code(tab)
-  expect timer(tab).ends_with("8 s") and line_under(tab) == held_line
+  expect timer(tab) == "8.0 / 8 s" and line_under(tab) == held_line
   expect mood(tab) == "Deadpan" and counts(tab) == ["180", "180", "240", "0"]
   wait(30s)
   expect copied_code(tab) == last
@@ -138,7 +138,7 @@ test "the seconds count down, and a hidden tab's don't count, in recording or in
   wait(50ms)
   expect timer(tab) == "13 s left"
   tab.click("Stop")
-  expect timer(tab).ends_with("2 s")
+  expect timer(tab) == "2.0 / 2 s"
 
   tab.click("Play")
   tab.hide()
@@ -187,6 +187,79 @@ test "Stop keeps a move that no frame has shown yet, and ends a trick" {
   expect gaps(tab) == ["100 mm", "100 mm", "100 mm", "40 mm"]
 }
 
+test "the slider comes back to the same moment, and stills don't interrupt the skit" {
+  set_time_limit(5m)
+  tab = open_with_skit()
+  last = copied_code(tab)
+  expect tab.value(slider) == "8"
+  tab.type(slider, "2")
+  tab.click("Save pose")
+  tab.press_in(slider, "end")
+  expect copied_code(tab) == last
+  tab.press_in(slider, "home")
+  for seconds in ["6", "2"] { tab.type(slider, seconds) }
+
+  wait(500ms)
+  tab.click("Save pose")
+  expect tab.count(css(".album li")) == 1 and timer(tab) == "2.0 / 8 s"
+
+  tab.click("Play")
+  wait(1500ms)
+  tab.click("Photo")
+  wait(4400ms)
+  expect tab.downloads().map(file => file.name) == ["gerald-bereft.png"]
+  expect line_under(tab) == playing_line and tab.value(slider) == "7.9"
+  wait(100ms)
+  expect copied_code(tab) == last
+}
+
+test "the keys step through the very moments that were performed, which stills didn't interrupt" {
+  set_time_limit(120s)
+  tab = open_page()
+  tab.click("Record")
+  var seen = List<Text>()
+  for tenth in 0..6 {
+    // No frame has taken in this move yet, so it isn't part of the moment.
+    tab.press_in("Red magnet", "down")
+    seen.push(copied_code(tab))
+    tab.type("Caption", "")
+    if tenth == 2 { tab.click("Save pose") }
+    if tenth == 3 { tab.click("Photo") }
+    wait(100ms)
+  }
+
+  expect tab.is_disabled(slider)
+  tab.click("Stop")
+  for moment in reverse seen {
+    tab.press_in(slider, "left")
+    expect copied_code(tab) == moment
+  }
+}
+
+test "the slider holds a skit that's playing or taken over, even where it already stands" {
+  set_time_limit(120s)
+  tab = open_with_short_skit()
+  tab.click("Play")
+  first = copied_code(tab)
+  wait(200ms)
+  tab.click(slider)
+  wait(300ms)
+  expect timer(tab) == "0.5 / 1 s" and line_under(tab) == held_line
+
+  tab.click("Bereft")
+  wait(300ms)
+  if each(false, true) {
+    tab.press_in(slider, "home")
+  } else {
+    tab.point_at(slider, 6.0, tab.bounding_box(slider).height / 2.0)
+    tab.pointer_down()
+    tab.pointer_up()
+  }
+
+  wait(300ms)
+  expect copied_code(tab) == first and line_under(tab) == held_line
+}
+
 const buttons: List<Text> = ["Record", "Stop", "Play", "Pause"]
 
 test "only the buttons that apply are enabled, and the focus goes to the next one" {
@@ -217,7 +290,7 @@ test "the controls are in view with the whole face, and nothing moves as they ch
   tab.resize(width, 800)
   tab.scroll_by(css(".stage"), 0.0, -2000.0)
   wait(100ms)
-  parts = [css(".stage"), css(".timeline")] + buttons.map(it => css("#{it.lower_ascii()}"))
+  parts = [css(".stage"), css(".timeline input")] + buttons.map(it => css("#{it.lower_ascii()}"))
   places = parts.map(part => tab.bounding_box(part))
   for box in places {
     expect box.x >= 0.0 and box.x + box.width <= F64(width)
