@@ -22,6 +22,7 @@ table line_about(activity: play.Activity) -> Str {
   :posing       => "Pose held. Touch a magnet to wake it."
   :playing      => "Skit playing. Touch a magnet to take over."
   :paused       => "Skit held. Touch a magnet to wake it."
+  :seeking(_, _) => "Finding that moment…"
 }
 
 view Page() {

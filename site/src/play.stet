@@ -9,13 +9,20 @@ import ./rules/reading
 import ./rules/reels { Reel }
 import ./rules/scenes { Scene }
 import ./rules/settling { Watch }
+import ./rules/skit_codes { Captioned }
 import ./rules/skits { Skit }
 import ./rules/stage { Point }
 import ./rules/tricks { Performance, Trick }
 
 // The liquid is in the player's hands in the first two. A pose that's restored, or a moment of a
 // skit that's paused, stays as it is until the player stirs it.
-pub type Activity = flowing | recording(Reel) | posing | playing | paused
+pub type Activity =
+  | flowing
+  | recording(Reel)
+  | posing
+  | playing
+  | paused
+  | seeking(tick: Int, will_play: Bool)  // The reel's marks haven't got as far as this tick yet.
 
 // These are the most seconds that one frame counts for. Below 20 frames a second the liquid slows
 // down, but a skit has to keep time.
@@ -26,7 +33,7 @@ pub var scene = Scene {}
 pub var caption = ""
 pub var activity = Activity.flowing
 
-// The skit that was finished last.
+// The skit that was finished or opened last.
 pub var reel: Reel? = none
 
 var performance: Performance? = Performance(tricks.opening, Magnets())
@@ -34,13 +41,18 @@ var watch = Watch(Scene {}.liquid.drops)
 var seconds_owed = 0.0
 var ticks_owed = 0.0
 
-pub live is_held = @activity is :posing | :paused
+pub live is_held = @activity is :posing | :paused | :seeking(_, _)
 pub live is_recording = @activity is :recording(_)
-pub live is_playing = @activity is :playing
-pub live shows_skit = @activity is :playing | :paused
+pub live is_playing = @activity is :playing | :seeking(_, true)
 
-// The tenth of a second that Play would go on from.
-pub live place = if @shows_skit and @reel is some(reel) { reel.skit.tenth_at(reel.tick) } else { 0 }
+// Where Play would go on from, in ticks and in tenths of a second.
+live playhead = match @activity {
+  :playing | :paused => @reel?.tick else 0
+  :seeking(tick, _) => tick
+  else => 0
+}
+
+pub live place = @reel.map(reel => reel.skit.tenth_at(@playhead)) else 0
 
 pub live face = reading.of(@scene.liquid.drops)
 pub live mood = moods.of(@face)
@@ -53,7 +65,7 @@ pub fn advance(seconds: F64, in_hand: Color?) -> Bool {
   if @watch.has_settled() { return false }
   if @is_recording {
     record_for(min(seconds, longest_skit_frame), in_hand)
-  } else if @is_playing {
+  } else if @activity is :playing {
     play_for(min(seconds, longest_skit_frame))
   } else if not @is_held {
     flow(min(seconds, longest_frame))
@@ -125,12 +137,16 @@ pub fn set_skin(skin: Skin) {
 
 pub fn set_caption(text: Str) { @caption = text }
 
-// While recording, the magnets may be a tick ahead of the skit, and a still is a moment of the
-// skit.
 pub fn pose() -> Pose {
+  // A still is of the moment that the slider says, and not of one on the way there.
+  while @activity is :seeking(_, _) { mark_ahead() }
+
+  // It's a moment of a recording too, though the magnets may be a tick ahead of that.
   present = if @activity is :recording(recorded) { recorded.scene } else { @scene }
   Pose { scene: present, caption: @caption }
 }
+
+pub fn skit() -> Captioned? { Captioned { skit: (try @reel).skit, caption: @caption } }
 
 pub fn restore(saved: Pose) {
   stir()
@@ -179,11 +195,18 @@ pub fn stop() {
   show_skit(:paused)
 }
 
-pub fn play() {
-  is_resuming = @shows_skit
-  if edit @reel is some(reel) and (reel.is_at_end() or not is_resuming) { reel.seek(0) }
-  @ticks_owed = 0.0
+pub fn open(opened: Captioned) {
+  @reel = Reel(opened.skit)
+  @caption = opened.caption
   show_skit(:playing)
+
+  // Its first moment shows for a second.
+  @ticks_owed = -F64(ticks_per_second)
+}
+
+pub fn play() {
+  is_over = @playhead == @reel?.skit.ticks()
+  seek(if is_over { 0 } else { @playhead }, will_play: true)
 }
 
 fn play_for(seconds: F64) {
@@ -194,11 +217,37 @@ fn play_for(seconds: F64) {
   show_skit(if played.is_at_end() { :paused } else { :playing })
 }
 
-pub fn pause() { @activity = :paused }
+pub fn pause() { seek(@playhead) }
 
 pub fn hold_at(tenth: Int) {
-  if edit @reel is some(reel) { reel.seek(reel.skit.tick_at(tenth)) }
-  show_skit(:paused)
+  if @reel is some(reel) { seek(reel.skit.tick_at(tenth)) }
+}
+
+fn seek(tick: Int, will_play: Bool = false) {
+  some(sought) = edit @reel else return
+  sought.seek(tick)
+  arrived: Activity = if will_play { :playing } else { :paused }
+  show_skit(if sought.tick == tick { arrived } else { :seeking(tick, will_play) })
+  @ticks_owed = 0.0
+}
+
+// A skit that's been opened is marked a tenth at a time, so that the page never stalls. That waits
+// while anything is moving, which needs the time more.
+live has_time_to_spare =
+  @activity is :paused | :seeking(_, _) or (@activity is :playing and @ticks_owed < -1.0)
+
+task mark_reel {
+  run while @has_time_to_spare and @reel is some(reel) and not reel.is_marked()
+
+  loop {
+    await sleep(1ms)
+    mark_ahead()
+  }
+}
+
+fn mark_ahead() {
+  if edit @reel is some(reel) { reel.mark_ahead() }
+  if @activity is :seeking(tick, will_play) { seek(tick, will_play: will_play) }
 }
 
 // Puts the reel's moment on the stage.

@@ -1,9 +1,10 @@
-// Sends a pose to a friend, and opens one that a friend has sent.
+// Sends a pose or a skit to a friend, and opens one that a friend has sent.
 import browser
 import widgets/toasts
 import ./paint/photo
 import ./play
 import ./rules/poses { Pose }
+import ./rules/skit_codes { Captioned }
 
 pub action download_photo() {
   skip if running
@@ -15,12 +16,21 @@ pub action download_photo() {
   }
 }
 
-pub action copy_link() {
+pub fn copy_link() {
+  copy_address(play.pose().code(), "Link copied. It opens on this face.")
+}
+
+pub fn copy_skit_link() {
+  if play.skit() is some(skit) {
+    copy_address(skit.code(), "Link copied. It plays your skit.")
+  }
+}
+
+action copy_address(code: Text, notice: Text) {
   skip if running
 
-  link = "{window.location.origin}{window.location.pathname}#{play.pose().code()}"
-  if await Clipboard.write(link) {
-    toasts.show("Link copied. It opens on this face.", kind: :success)
+  if await Clipboard.write("{window.location.origin}{window.location.pathname}#{code}") {
+    toasts.show(notice, kind: :success)
   } else {
     toasts.show("This browser wouldn't copy the link.", kind: :error)
   }
@@ -28,11 +38,19 @@ pub action copy_link() {
 
 // `code` is what follows the # in the page's address.
 pub fn open_link(code: Str) {
-  // A new address mustn't cost the player their face, unless it has a pose to put in its place.
-  claim if Pose.from_code(code) is none { play.stir never called and play.set_caption never called }
+  // A new address mustn't cost the player their face, their skit or their recording, unless it has
+  // something to put in its place.
+  claim if Pose.from_code(code) is none and Captioned.from_code(code) is none {
+    play.stir never called
+      and play.set_caption never called
+      and play.restore never called
+      and play.open never called
+  }
 
   if Pose.from_code(code) is some(pose) { return play.restore(pose) }
+  if Captioned.from_code(code) is some(skit) { return play.open(skit) }
   if not code.is_empty() {
-    toasts.show("That link's pose couldn't be read.", kind: :warning)
+    kind = if code.starts_with(skit_codes.prefix) { "skit" } else { "pose" }
+    toasts.show("That link's {kind} couldn't be read.", kind: :warning)
   }
 }

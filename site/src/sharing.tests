@@ -1,6 +1,11 @@
-import test_tabs { BrowserTab, TestColor, css, wait }
-import ./helpers { color_at, drag, is_liquid_at, mood, open_at, open_page, place_of }
+import test_tabs { BrowserTab, TestColor, css, open_blank_tab, wait }
+import ./helpers {
+  color_at, copied_code, counts, drag, gaps, held_line, is_liquid_at, line_under, mood, open_at,
+  open_page, pixels_per_unit, place_of, playing_line, recording_line, slider, timer, words,
+}
 import ./png_reading { Image }
+import ./rules/skit_codes { Captioned, forged }
+import ./rules/skits { idle_for }
 
 with test_tabs
 
@@ -34,6 +39,150 @@ test "a broken link that's pasted over a face leaves the face alone" {
   expect tab.is_visible("That link's pose couldn't be read.")
   expect place_of(tab, "Red magnet") == (220, 110) and is_liquid_at(tab, 276, 225)
   expect tab.is_checked("Liquid stays where you drop it")
+}
+
+// The code of a 5 s skit in which a brow is torn off, and of its last moment.
+fn robbery(frames_a_second: Int) -> (Text, Text) {
+  tab = open_page()
+  tab.set_frame_rate(frames_a_second)
+  expect tab.is_disabled("Copy skit link")
+  tab.click("Record")
+  drag(tab, "Red magnet", 84, 175)
+  wait(5s)
+  tab.click("Stop")
+  tab.type("Caption", "Mine.")
+  codes = (copied_code(tab, button: "Copy skit link"), copied_code(tab))
+  tab.close()
+  codes
+}
+
+fn open_on_phone(code: Str) -> BrowserTab {
+  phone = open_blank_tab(browser: "friend")
+  phone.add_touch_screen()
+  phone.resize(390, 800)
+  phone.set_frame_rate(20)
+  phone.visit("/#{code}")
+  phone
+}
+
+test "a friend's phone plays the skit, and keeps the caption for the end" {
+  set_time_limit(5m)
+  (skit, last) = robbery(60)
+  friend = open_on_phone(skit)
+  wait(900ms)
+  expect words(friend) == "This is my excited face." and timer(friend) == "0.0 / 5 s"
+  expect place_of(friend, "Red magnet") == (70, 80)
+  wait(300ms)
+  expect place_of(friend, "Red magnet").0 == 80 and timer(friend) == "0.2 / 5 s"
+
+  for _ in 0..47 {
+    wait(100ms)
+    expect words(friend) != "Mine." and line_under(friend) == playing_line
+  }
+
+  expect mood(friend) == "Robbed" and words(friend) == "I came in with two."
+  wait(200ms)
+  expect words(friend) == "Mine." and counts(friend)[0].to_int() is some(70..=82)
+  expect copied_code(friend) == last
+  wait(10s)
+  expect copied_code(friend) == last
+}
+
+test "a skit's link that's cut short or too long changes nothing, and a whole one ends a recording" {
+  set_time_limit(5m)
+  (skit, last) = robbery(20)
+  tab = open_page()
+  tab.type("Caption", "Not yet.")
+  tab.click("Record")
+  drag(tab, "Blue magnet", 580, 110)
+  wait(2s)
+  for broken in [skit.first_bytes(skit.size - 20), forged(901, List.filled(901, u8(0)))] {
+    (before, time) = (copied_code(tab), timer(tab))
+    tab.visit("/#{broken}")
+    expect tab.is_visible("That link's skit couldn't be read.") and copied_code(tab) == before
+    wait(1s)
+    expect line_under(tab) == recording_line and timer(tab) != time and words(tab) == "Not yet."
+    wait(4s)
+  }
+
+  tab.visit("/#{skit}")
+  expect line_under(tab) == playing_line and tab.is_disabled("Stop")
+  wait(6100ms)
+  expect copied_code(tab) == last and timer(tab) == "5.0 / 5 s"
+}
+
+test "four busy fingers run out the time, and the link still has every moment" {
+  set_time_limit(10m)
+  tab = open_page()
+  tab.set_frame_rate(10)
+  tab.type("Caption", "☕".repeat(60))
+  tab.click("Record")
+  (stage, scale) = (css(".stage"), pixels_per_unit(tab))
+  corners = [(72.0, 76.0), (728.0, 76.0), (72.0, 724.0), (728.0, 724.0)]
+  for finger, (x, y) in corners {
+    tab.finger_down(stage, x * scale, y * scale, finger: finger + 1)
+  }
+
+  var still = ""
+  for beat in 0..20 {
+    if beat == 10 {
+      tab.press_in("Copy link", "enter")
+      still = (tab.copied() else "").cut('#').1 else ""
+    }
+
+    for index, color in ["Red", "Blue", "Yellow", "Green"] {
+      angle = F64(beat) * 0.7 + F64(index) * 1.6
+      (x, y) = (400.0 + 250.0 * angle.cos(), 400.0 + 250.0 * angle.sin())
+      tab.finger_move(stage, x * scale, y * scale, finger: index + 1)
+      tab.press_in("{color} magnet", if beat % 6 < 3 { "-" } else { "=" })
+    }
+
+    expect (line_under(tab) == recording_line) == (beat < 15)
+    wait(1s)
+    expect (line_under(tab) == held_line) == (beat == 14)
+  }
+
+  tab.cancel_touch()
+  skit = copied_code(tab, button: "Copy skit link")
+  expect timer(tab) == "0.0 / 15 s" and skit.size <= 16_000
+  tab.close()
+
+  friend = open_on_phone(skit)
+  friend.type(slider, "10")
+  wait(500ms)
+  expect line_under(friend) == held_line and copied_code(friend) == still
+}
+
+type Haste = waiting | copying | playing | touching
+
+test "a moment that's asked for before it's been worked out is found, and the page goes on" {
+  set_time_limit(5m)
+  tab = open_page()
+  tab.visit("/#{Captioned { skit: idle_for(240), caption: "" }.code()}")
+  tab.type(slider, "3")
+  expect line_under(tab) == "Finding that moment…" and timer(tab) == "3.0 / 4 s"
+  match each(Haste.all) {
+    :waiting => {
+      wait(200ms)
+      expect line_under(tab) == held_line and timer(tab) == "3.0 / 4 s"
+    }
+    :copying => {
+      hasty = copied_code(tab)
+      wait(200ms)
+      tab.type(slider, "3")
+      expect copied_code(tab) == hasty
+    }
+    :playing => {
+      tab.click("Play")
+      wait(550ms)
+      expect line_under(tab) == playing_line and timer(tab) == "3.5 / 4 s"
+    }
+    :touching => {
+      tab.type("Red distance", "50")
+      wait(200ms)
+      expect line_under(tab) == "" and gaps(tab)[0] == "50 mm"
+    }
+  }
 }
 
 test "the photo is a PNG that's named for the mood" {

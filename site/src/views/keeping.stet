@@ -1,4 +1,4 @@
-// The ways to keep a pose.
+// The ways to keep a pose or a skit.
 import icons { Icon }
 import ../play
 import ../rules/poses { longest_caption }
@@ -21,6 +21,11 @@ pub view Keeping() {
       </button>
       <button on.click={sharing.download_photo()}><Icon name={icons.camera}/>"Photo"</button>
       <button on.click={sharing.copy_link()}><Icon name={icons.link}/>"Copy link"</button>
+    </div>
+    <div class="ways">
+      <button disabled={play.reel is none} on.click={sharing.copy_skit_link()}>
+        <Icon name={icons.link}/>"Copy skit link"
+      </button>
     </div>
     <Album/>
   </section>
