@@ -152,6 +152,17 @@ main > header p { margin: 0.35rem 0 0 }
 .album canvas { height: auto }
 .album .delete { position: absolute; top: -0.4rem; right: -0.4rem; border-radius: 50%; scale: 0.85 }
 
+.album .length {
+  position: absolute;
+  bottom: 1.6rem;
+  left: 5px;
+  padding: 0 0.3rem;
+  border-radius: 3px;
+  background: var(--ink);
+  color: var(--paper);
+  font: 600 0.7rem / 1.5 var(--font-sans);
+}
+
 .album small {
   display: block;
   overflow: hidden;
@@ -168,7 +179,7 @@ main > header p { margin: 0.35rem 0 0 }
 @media (max-width: 38rem), (max-aspect-ratio: 1) {
   main { grid-template: "title" "portrait" "controls" / minmax(0, 44rem); padding: 0.75rem }
   h1 { font-size: 1.4rem }
-  .portrait { position: static; padding: 0.4rem 0.4rem 0 }
+  .portrait { position: static; padding: 0.4rem 0.4rem 0; scroll-margin-top: 0.75rem }
   .controls .transport { position: static; padding-top: 0; border: none }
 
   /* There's room for a long caption, so that the buttons under it stay put when it appears. */

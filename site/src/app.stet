@@ -31,7 +31,7 @@ view Page() {
       <h1>"Magnetic Liquid Eyebrows"</h1>
       <p>"Drag a magnet toward Gerald's face. He won't mind."</p>
     </header>
-    <figure class="portrait">
+    <figure id="portrait" class="portrait">
       <Picture/>
       <figcaption>
         <strong role="status">{play.mood.label}</strong><q>{play.words}</q>

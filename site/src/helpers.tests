@@ -109,3 +109,13 @@ pub fn open_with_skit() -> BrowserTab {
   tab.click("Stop")
   tab
 }
+
+// The page with a 1 s skit, in which a brow goes up.
+pub fn open_with_short_skit() -> BrowserTab {
+  tab = open_page()
+  tab.click("Record")
+  drag(tab, "Red magnet", 220, 110)
+  wait(1s)
+  tab.click("Stop")
+  tab
+}

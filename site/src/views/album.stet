@@ -1,4 +1,4 @@
-// The poses that are saved in this browser.
+// The poses and skits that are saved in this browser.
 import browser
 import icons { Icon }
 import json { Json }
@@ -7,10 +7,16 @@ import widgets/toasts
 import ../paint/portrait
 import ../play
 import ../rules/poses { Pose }
+import ../rules/reels { Reel }
+import ../rules/skit_codes { Captioned }
+import ../rules/skits { in_seconds }
 
 const thumbnail_pixels = 180
 
-// The poses' codes, newest first.
+// The codes, newest first. A skit's comes after this mark, and before that is its last moment as a
+// pose, since the album can't play every skit through to draw it.
+const skit_mark = '~'
+
 data Kept { codes: List<Text> = [] }
 Kept is Json
 
@@ -20,7 +26,28 @@ pub fn save() {
   if put_at(0, play.pose().code()) { toasts.show("Pose saved.", kind: :success, duration: 2s) }
 }
 
-// A pose that's already in the album moves, and isn't added twice.
+pub fn save_skit() {
+  if play.reel is some(reel) { save_reel(reel, play.caption) }
+}
+
+// A skit that has just been opened may not have a last moment yet.
+action save_reel(reel: Reel, caption: Text) {
+  queue if running
+
+  var ending = copy reel
+  while not ending.is_marked() {
+    await sleep(1ms)
+    ending.mark_ahead()
+  }
+
+  ending.seek(ending.skit.ticks())
+  last = Pose { scene: ending.scene, caption }
+  if put_at(0, "{last.code()}{skit_mark}{Captioned { skit: ending.skit, caption }.code()}") {
+    toasts.show("Skit saved.", kind: :success, duration: 2s)
+  }
+}
+
+// One that's already in the album moves, and isn't added twice.
 fn put_at(place: Int, code: Text) -> Bool {
   @kept.change(it => {
     it.codes.retain(other => other != code)
@@ -28,7 +55,8 @@ fn put_at(place: Int, code: Text) -> Bool {
   })
 
   if @kept.has_failed {
-    toasts.show("This browser wouldn't save the pose.", kind: :error)
+    kind = if code.has(skit_mark) { "skit" } else { "pose" }
+    toasts.show("This browser wouldn't save the {kind}.", kind: :error)
   }
 
   not @kept.has_failed
@@ -39,7 +67,8 @@ action delete(code: Text) {
 
   place = @kept.value.codes.find(code) else return
   @kept.change(it => it.codes.retain(other => other != code))
-  if await toasts.show_with_button("Pose deleted.", "Undo") { _ = put_at(place, code) }
+  notice = if code.has(skit_mark) { "Skit deleted." } else { "Pose deleted." }
+  if await toasts.show_with_button(notice, "Undo") { _ = put_at(place, code) }
 }
 
 pub view Album() {
@@ -51,22 +80,42 @@ pub view Album() {
   }
 
   if @kept.value.codes.is_empty() { <p class="hint">"Poses that you save are kept here."</p> }
-  <ul class="album" aria-label="Saved poses" tabindex="-1">
+  <ul class="album" aria-label="Saved poses and skits" tabindex="-1">
     for code in @kept.value.codes { <Snapshot code={code}/> }
   </ul>
 }
 
-view Snapshot(code: Str) {
-  live saved = Pose.from_code(code)
+// `pose` is the face to show for it.
+data Entry { pose: Pose, skit: Captioned? }
 
-  if @saved is some(pose) {
-    name = "{pose.mood().label}: {pose.words()}"
+fn Entry.from_code(code: Str) -> Entry? {
+  (pose_code, rest) = code.cut(skit_mark)
+  pose = try Pose.from_code(pose_code)
+  skit_code = rest else return Entry { pose, skit: none }
+  Entry { pose, skit: try Captioned.from_code(skit_code) }
+}
+
+fn choose(entry: Entry) {
+  if entry.skit is some(skit) { play.open(skit) } else { play.restore(entry.pose) }
+  Window.scroll_into_view("portrait")
+}
+
+view Snapshot(code: Str) {
+  live saved = Entry.from_code(code)
+
+  if @saved is some(entry) {
+    pose = entry.pose
+    length = entry.skit.map(it => in_seconds(it.skit.tenths()))
+    title = "{pose.mood().label}: {pose.words()}"
+    name = if length is some(seconds) { "skit of {seconds}, {title}" } else { title }
+    verb = if entry.skit is none { "Restore" } else { "Play" }
     <li>
-      <button class="plain" aria-label="Restore {name}" on.click={play.restore(pose)}>
+      <button class="plain" aria-label="{verb} {name}" on.click={choose(entry)}>
         <canvas
           aria-hidden="true"
           on.mount={portrait.paint_still(element, pose.scene, thumbnail_pixels)}
         ></canvas>
+        if length is some(seconds) { <span class="length">"Skit, {seconds}"</span> }
         <small>{pose.words()}</small>
       </button>
       <button class="icon small delete" aria-label="Delete {name}" on.click={delete(code)}>

@@ -1,5 +1,8 @@
 import test_tabs { BrowserTab, css, wait }
-import ../helpers { drag, is_liquid_at, mood, open_page, open_posed, place_of }
+import ../helpers {
+  copied_code, drag, is_liquid_at, line_under, mood, open_page, open_posed, open_with_short_skit,
+  open_with_skit, place_of, playing_line, recording_line, timer, words,
+}
 import ../rules/stage { point }
 
 with test_tabs
@@ -143,4 +146,95 @@ test "after any change, the album is what the next visit will find, or it says t
   (shown, is_warned) = (captions(tab), tab.is_visible(unsaved_warning))
   tab.reload()
   expect is_warned == (captions(tab) != shown)
+}
+
+const old_pose: Str = embed "../rules/sample_pose.txt"
+
+fn is_in_view(tab: BrowserTab, target: Str) -> Bool {
+  box = tab.bounding_box(target)
+  box.y >= 0.0 and box.y + box.height <= 800.0
+}
+
+test "a skit is kept once beside an older pose, and choosing either shows it on a phone" {
+  set_time_limit(5m)
+  tab = open_with_skit()
+  tab.resize(390, 800)
+  tab.store(:local, "poses", "\{\"codes\":[\"{old_pose}\"]}")
+  for _ in 0..2 { tab.click("Save skit") }
+
+  tab.reload()
+  expect captions(tab) == ["This is my excited face.", "Où sont-ils?"]
+  expect tab.texts(css(".album .length")) == ["Skit, 8 s"]
+
+  skit = "Play skit of 8 s, Deadpan: This is my excited face."
+  tab.hover(skit)
+  expect not is_in_view(tab, css(".stage"))
+  tab.click(skit)
+  wait(950ms)
+  expect is_in_view(tab, css(".stage")) and is_in_view(tab, css(".transport"))
+  expect timer(tab) == "0.0 / 8 s"
+  wait(3550ms)
+  expect mood(tab) == "Bereft" and line_under(tab) == playing_line
+
+  tab.click("Restore Bereft: Où sont-ils?")
+  wait(1s)
+  expect is_in_view(tab, css(".stage")) and line_under(tab).starts_with("Pose held.")
+  expect copied_code(tab) == old_pose
+}
+
+test "a skit is saved with its last face and the caption in the box, whatever is on the stage" {
+  set_time_limit(120s)
+  tab = open_with_short_skit()
+  (skit, last) = (copied_code(tab, button: "Copy skit link"), copied_code(tab))
+  tab.click("Deadpan")
+  wait(1s)
+  tab.click("Record")
+  tab.type("Caption", "Well?")
+  tab.click("Save skit")
+  expect tab.is_visible("Skit saved.") and line_under(tab) == recording_line
+
+  thumbnail = css(".album canvas")
+  scale = tab.bounding_box(thumbnail).width / 800.0
+  expect tab.color_at(thumbnail, 300.0 * scale, 305.0 * scale).r > 200
+
+  tab.type("Caption", "")
+  tab.click("Play skit of 1 s, Skeptical: Well?")
+  expect tab.is_disabled("Stop") and words(tab) == "This is my excited face."
+
+  // Its last face hasn't been worked out again yet, and it's still the same entry.
+  tab.click("Save skit")
+  wait(2100ms)
+  expect captions(tab) == ["Well?"] and words(tab) == "Well?"
+  tab.type("Caption", "")
+  expect (copied_code(tab, button: "Copy skit link"), copied_code(tab)) == (skit, last)
+}
+
+test "a skit is deleted, brought back and refused as a pose is" {
+  set_time_limit(120s)
+  tab = open_with_short_skit()
+  tab.type("Caption", "One")
+  tab.click("Save skit")
+  save_as(tab, "Two")
+  tab.press_in("Delete skit of 1 s, Skeptical: One", "enter")
+  expect captions(tab) == ["Two"] and tab.is_visible("Skit deleted.")
+  tab.click("Undo")
+  expect captions(tab) == ["Two", "One"]
+
+  wait(3s)
+  tab.set_storage_full(true)
+  tab.click("Save skit")
+  expect tab.is_visible("This browser wouldn't save the skit.") and tab.is_visible(unsaved_warning)
+  expect not tab.is_visible("Skit saved.")
+}
+
+test "the face and its controls stay in view beside a long album" {
+  set_time_limit(120s)
+  tab = open_with_short_skit()
+  tab.click("Save skit")
+  for number in 0..24 { save_as(tab, "{number}") }
+
+  tab.click(css(".album li:last-child .plain"))
+  expect is_in_view(tab, css(".stage")) and is_in_view(tab, css(".transport"))
+  tab.click("Pause")
+  expect is_in_view(tab, css(".album li:last-child .plain"))
 }

@@ -23,6 +23,9 @@ pub view Keeping() {
       <button on.click={sharing.copy_link()}><Icon name={icons.link}/>"Copy link"</button>
     </div>
     <div class="ways">
+      <button disabled={play.reel is none} on.click={album.save_skit()}>
+        <Icon name={icons.film}/>"Save skit"
+      </button>
       <button disabled={play.reel is none} on.click={sharing.copy_skit_link()}>
         <Icon name={icons.link}/>"Copy skit link"
       </button>

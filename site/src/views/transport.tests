@@ -1,7 +1,7 @@
 import test_tabs { BrowserTab, css, wait }
 import ../helpers {
-  copied_code, counts, drag, gaps, held_line, is_liquid_at, line_under, mood, open_at, open_page,
-  open_with_skit, place_of, playing_line, recording_line, slider, timer, words,
+  copied_code, counts, gaps, held_line, is_liquid_at, line_under, mood, open_at, open_page,
+  open_with_short_skit, open_with_skit, place_of, playing_line, recording_line, slider, timer, words,
 }
 import ../rules/poses { Pose }
 import ../rules/skits { in_flight }
@@ -75,16 +75,6 @@ test "a recording takes in a trick that's under way, the switch and taps" {
   wait(2s)
   expect copied_code(tab) == last and mood(tab) == "Bereft" and counts(tab)[3] == "360"
   expect gaps(tab) == ["100 mm", "100 mm", "100 mm", "100 mm"]
-}
-
-// The page with a 1 s skit, in which a brow goes up.
-fn open_with_short_skit() -> BrowserTab {
-  tab = open_page()
-  tab.click("Record")
-  drag(tab, "Red magnet", 220, 110)
-  wait(1s)
-  tab.click("Stop")
-  tab
 }
 
 test "Pause holds the moment and shows the caption, and Play goes on from there" {
