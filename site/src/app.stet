@@ -17,11 +17,11 @@ task follow_address {
 }
 
 table line_about(activity: play.Activity) -> Str {
-  :flowing      => ""
-  :recording(_) => "Recording a skit."
-  :posing       => "Pose held. Touch a magnet to wake it."
-  :playing      => "Skit playing. Touch a magnet to take over."
-  :paused       => "Skit held. Touch a magnet to wake it."
+  :flowing       => ""
+  :recording(_)  => "Recording a skit."
+  :posing        => "Pose held. Touch a magnet to wake it."
+  :playing       => "Skit playing. Touch a magnet to take over."
+  :paused        => "Skit held. Touch a magnet to wake it."
   :seeking(_, _) => "Finding that moment…"
 }
 

@@ -41,6 +41,9 @@ var watch = Watch(Scene {}.liquid.drops)
 var seconds_owed = 0.0
 var ticks_owed = 0.0
 
+// A scene that's held only has to be drawn once.
+var is_drawn = false
+
 pub live is_held = @activity is :posing | :paused | :seeking(_, _)
 pub live is_recording = @activity is :recording(_)
 pub live is_playing = @activity is :playing | :seeking(_, true)
@@ -62,12 +65,13 @@ pub live words = poses.spoken(if @is_playing { "" } else { @caption }, @mood)
 
 // Lets time pass, and says whether anything may have moved.
 pub fn advance(seconds: F64, in_hand: Color?) -> Bool {
+  if @is_held { return not replace(edit @is_drawn, true) }
   if @watch.has_settled() { return false }
   if @is_recording {
     record_for(min(seconds, longest_skit_frame), in_hand)
-  } else if @activity is :playing {
+  } else if @is_playing {
     play_for(min(seconds, longest_skit_frame))
-  } else if not @is_held {
+  } else {
     flow(min(seconds, longest_frame))
   }
 
@@ -106,6 +110,7 @@ fn continue_trick(seconds: F64) {
 // over from a skit.
 pub fn stir() {
   if not @is_recording { @activity = :flowing }
+  @is_drawn = false
   @watch.restart()
   @performance = none
 }
@@ -246,8 +251,11 @@ task mark_reel {
 }
 
 fn mark_ahead() {
-  if edit @reel is some(reel) { reel.mark_ahead() }
-  if @activity is :seeking(tick, will_play) { seek(tick, will_play: will_play) }
+  some(marked) = edit @reel else return
+  marked.mark_ahead()
+  if @activity is :seeking(tick, will_play) and marked.can_reach(tick) {
+    seek(tick, will_play: will_play)
+  }
 }
 
 // Puts the reel's moment on the stage.

@@ -1,5 +1,7 @@
 import test_tabs { BrowserTab, css, wait }
-import ./helpers { copied_code, drag, is_eye_white_at, mood, move_pointer, open_at, open_page, wake }
+import ./helpers {
+  copied_code, drag, is_eye_white_at, mood, move_pointer, open_at, open_page, wake,
+}
 import ./rules/grooves
 import ./rules/liquid { Liquid }
 import ./rules/stage { point }

@@ -75,7 +75,7 @@ pub fn Reel.seek(edit self, tick: Int) {
   require 0 <= tick <= @skit.ticks()
 
   claim identical(@skit, old @skit)
-  claim @tick <= tick and if old @is_marked() { @tick == tick }
+  claim @tick <= tick and if old @can_reach(tick) { @tick == tick }
 
   tenth = min(tick / ticks_per_tenth, @marks.size - 1)
   @tick = tenth * ticks_per_tenth
@@ -84,8 +84,9 @@ pub fn Reel.seek(edit self, tick: Int) {
   while @tick < tick { @advance() }
 }
 
-// Whether `seek` can reach every tick.
-pub fn Reel.is_marked(self) -> Bool { @marks.size * ticks_per_tenth > @skit.ticks() }
+pub fn Reel.can_reach(self, tick: Int) -> Bool { tick < @marks.size * ticks_per_tenth }
+
+pub fn Reel.is_marked(self) -> Bool { @can_reach(@skit.ticks()) }
 
 // Works out one more mark, if any is missing.
 pub fn Reel.mark_ahead(edit self) {

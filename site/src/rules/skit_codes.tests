@@ -1,7 +1,6 @@
 import ./forces { Skin }
 import ./magnets { Color, Magnets }
 import ./reels { Reel }
-import ./scenes { Scene }
 import ./skits { idle_for, in_flight, juggling }
 import ./stage { point }
 

@@ -52,7 +52,7 @@ pub fn Skit.add(edit self, cue: Cue) {
   claim @cues.size == old @cues.size + 1 and identical(@cues[..old @cues.size], old @cues)
   claim @cues[old @cues.size].skin == cue.skin and @cues[old @cues.size].held == cue.held
 
-  // The magnets never fall more than one tick behind the player.
+  // Moves are never put off in two ticks running.
   claim if old @has_room_for(17) { identical(@cues[old @cues.size], cue) }
   claim identical(@cues[old @cues.size], cue) or @has_room_for(17)
 

@@ -1,7 +1,8 @@
 import test_tabs { BrowserTab, css, wait }
 import ../helpers {
   copied_code, counts, gaps, held_line, is_liquid_at, line_under, mood, open_at, open_page,
-  open_with_short_skit, open_with_skit, place_of, playing_line, recording_line, slider, timer, words,
+  open_with_short_skit, open_with_skit, place_of, playing_line, recording_line, slider, timer,
+  words,
 }
 import ../rules/poses { Pose }
 import ../rules/skits { in_flight }
