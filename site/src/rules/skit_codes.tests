@@ -80,3 +80,17 @@ test "no bytes make the reader panic" (count: u8, script: List<u8>) {
     expect opened.skit.ticks() == count % 8
   }
 }
+
+// Chromium recorded this, and the first part is its last moment there. Codes like it are in
+// people's albums and links, so it has to go on playing to that moment.
+const sample: Str = embed "sample_skit.txt"
+
+test "a real skit from the first version plays here just as it did in the browser" {
+  (last, some(code)) = sample.cut('~') else panic("it has two parts")
+  opened = Captioned.from_code(code) else panic("it's unreadable")
+  var reel = Reel(opened.skit)
+  while not reel.is_at_end() { reel.advance() }
+
+  expect reel.tick == 180 and opened.code() == code
+  expect Pose { scene: reel.scene, caption: opened.caption }.code() == last
+}
