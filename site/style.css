@@ -30,7 +30,8 @@ main > header p { margin: 0.35rem 0 0 }
   position: sticky;
   top: 1.25rem;
   container-type: inline-size;
-  margin: 0;
+  /* A long caption hangs over the end of the page, and doesn't push the face up. */
+  margin: 0 0 -4rem;
   padding: 0.75rem 0.75rem 0;
   border-radius: 4px;
   background: var(--paper);
@@ -179,7 +180,7 @@ main > header p { margin: 0.35rem 0 0 }
 @media (max-width: 38rem), (max-aspect-ratio: 1) {
   main { grid-template: "title" "portrait" "controls" / minmax(0, 44rem); padding: 0.75rem }
   h1 { font-size: 1.4rem }
-  .portrait { position: static; padding: 0.4rem 0.4rem 0; scroll-margin-top: 0.75rem }
+  .portrait { position: static; margin: 0; padding: 0.4rem 0.4rem 0; scroll-margin-top: 0.75rem }
   .controls .transport { position: static; padding-top: 0; border: none }
 
   /* There's room for a long caption, so that the buttons under it stay put when it appears. */

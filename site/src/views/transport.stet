@@ -1,4 +1,5 @@
 // The controls that record a skit and play it.
+import browser
 import icons { Icon }
 import ../play
 import ../rules/cues { ticks_per_second }
@@ -6,48 +7,29 @@ import ../rules/skits { in_seconds, most_ticks }
 
 live can_play = play.reel is not none and not play.is_recording
 
-// A press disables its own button, so it hands the focus to the one that's wanted next. Stop has a
-// button of its own, so that a press just after the time is up doesn't record over the skit.
+// A button that has done its job is disabled, so its focus goes to the one that's wanted next.
+task pass_focus_on {
+  restart on play.is_recording, play.is_playing
+
+  if document.active_element?.id is not some("record" | "stop" | "play" | "pause") { return }
+  next = if play.is_recording { "stop" } else if play.is_playing { "pause" } else { "play" }
+  await next_draw()
+  if document.get_element_by_id(next) is some(button) { button.focus(prevent_scroll: true) }
+}
+
+// Stop has a button of its own, so that a press just after the time is up doesn't record again.
 pub view Transport() {
   <section class="transport" aria-label="Skit">
-    <button
-      id="record"
-      disabled={play.is_recording}
-      on.click={
-        play.record()
-        Window.focus("stop")
-      }
-    >
+    <button id="record" disabled={play.is_recording} on.click={play.record()}>
       <Icon name={icons.circle}/>"Record"
     </button>
-    <button
-      id="stop"
-      disabled={not play.is_recording}
-      on.click={
-        play.stop()
-        Window.focus("play")
-      }
-    >
+    <button id="stop" disabled={not play.is_recording} on.click={play.stop()}>
       <Icon name={icons.square}/>"Stop"
     </button>
-    <button
-      id="play"
-      disabled={not @can_play or play.is_playing}
-      on.click={
-        play.play()
-        Window.focus("pause")
-      }
-    >
+    <button id="play" disabled={not @can_play or play.is_playing} on.click={play.play()}>
       <Icon name={icons.play}/>"Play"
     </button>
-    <button
-      id="pause"
-      disabled={not play.is_playing}
-      on.click={
-        play.pause()
-        Window.focus("play")
-      }
-    >
+    <button id="pause" disabled={not play.is_playing} on.click={play.pause()}>
       <Icon name={icons.pause}/>"Pause"
     </button>
     <Timeline/>

@@ -271,6 +271,11 @@ test "only the buttons that apply are enabled, and the focus goes to the next on
     expect tab.is_focused(focused) and buttons.filter(it => tab.is_enabled(it)) == enabled
     if focused == "Stop" { wait(300ms) }
   }
+
+  // Here the skit ends by itself.
+  tab.press("enter")
+  wait(1s)
+  expect tab.is_focused("Play")
 }
 
 test "the controls are in view with the whole face, and nothing moves as they change" {
@@ -294,4 +299,18 @@ test "the controls are in view with the whole face, and nothing moves as they ch
     expect parts.map(part => tab.bounding_box(part)) == places
     expect not tab.overflows_horizontally(css("html"))
   }
+}
+
+test "on a page that's scrolled to its end, a long caption's arrival doesn't move the face" {
+  set_time_limit(120s)
+  tab = open_with_short_skit()
+  tab.type("Caption", "W".repeat(60))
+  tab.click("Save skit")
+  tab.click("Play")
+  tab.scroll_by(css(".census"), 0.0, 2000.0)
+  wait(300ms)
+  place = tab.bounding_box(css(".stage"))
+  expect line_under(tab) == playing_line
+  wait(1s)
+  expect line_under(tab) == held_line and tab.bounding_box(css(".stage")) == place
 }
