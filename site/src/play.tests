@@ -1,9 +1,11 @@
 import test_tabs { BrowserTab, css, wait }
 import ./helpers {
-  copied_code, drag, is_eye_white_at, mood, move_pointer, open_at, open_page, wake,
+  copied_code, drag, line_under, is_eye_white_at, mood, move_pointer, open_at, open_page, wake,
 }
+import ./rules/cues { Cue }
 import ./rules/grooves
 import ./rules/liquid { Liquid }
+import ./rules/skit_codes { Captioned }
 import ./rules/stage { point }
 
 with test_tabs
@@ -157,6 +159,37 @@ test "each kind of touch wakes a pose, which flows on from where it stood" {
   wait(150ms)
   expect tab.texts(css(".census .hint"))[1].cut(' ').0.to_int() is some(10..=19)
   expect not says_held(tab)
+}
+
+// A second in which nothing is touched, while the brows fall.
+fn fall(skin: Skin) -> Text {
+  var falling = Skit(unsteady(skin))
+  for _ in 0..60 { falling.add(Cue { skin, held: none }) }
+
+  Captioned { skit: falling, caption: "" }.code()
+}
+
+test "each kind of touch takes over from a skit, playing or paused, and leaves it as it was" {
+  set_time_limit(5m)
+  code = fall(:sticky)
+  tab = open_at("/#{code}")
+  is_paused = each(false, true)
+  for how in Touch.all {
+    if tab.is_enabled("Play") { tab.click("Play") }
+    wait(100ms)
+    if is_paused { tab.click("Pause") }
+    expect line_under(tab).starts_with("Skit")
+    touch(tab, how)
+    expect line_under(tab) == ""
+    if how == :pointer { tab.pointer_up() }
+  }
+
+  expect copied_code(tab, button: "Copy skit link") == code
+}
+
+test "no order of presses breaks a page that has a skit" {
+  set_time_limit(5m)
+  open_at("/#{fall(:slick)}").run_random_steps(60)
 }
 
 test "the line about a held pose moves nothing on the page, and covers none of the face" {
