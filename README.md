@@ -28,12 +28,24 @@ It's written in Stet, whose pages are experimental. It has only been tried in Ch
 - **Save pose**, **Photo** and **Copy link** keep the present moment, and interrupt nothing.
 - **Save skit** puts it in the album, and **Copy skit link** in an address with at most 16,000 characters after the #. Both take the caption that's in the box. A skit that's opened shows its first moment for a second, and then plays. A link that's cut short, unreadable or over 15 seconds gets a warning, and changes nothing.
 
+### In another make of browser
+
+A skit should play the same in any browser, but that hasn't been tried: there's only Chromium here. A link has the first moment and what the player did, and each browser works out the liquid again. So a difference in the last digit of one sum could grow into another ending, and nothing would warn of it.
+
+What's known is that the liquid uses plain arithmetic and square roots, which IEEE 754 fixes to the bit, and Stet's own sine and cosine. Watched by hand through a whole skit, the page never called the browser's `Math.sin`, `Math.pow` or the like, which may differ between makes. The liquid takes nothing from the clock, the frame rate or the window. A test replays a skit that Chromium recorded as native code, with no browser, and it ends on the same moment.
+
 ## Limits
 
 - Only the mustache's slant counts, so he ignores its height, and can be deadpan with half of it gone. A half that's rolled into a ball is level, which counts as curling up.
 - An unsaved face has no Undo. A trick, a restored pose, a friend's link or a reload replaces it.
 - The album is in the browser's local storage, so a browser that's killed can lose its last minute of saves.
 - His eyes follow only a magnet that a pointer holds, and not one that the keys move.
+- A skit takes in the magnets 60 times a second. If three or four keep moving at once, that can fall to 30, so that the link fits. Blinks aren't recorded.
+- A skit's length is shown to the nearest tenth, and the slider's last stop is its very end.
+- A skit that has just been opened takes a few seconds to work through. Until then the slider may say "Finding that moment…", and Save skit waits. A still that's asked for during that search holds up the page until the moment is found.
+- A skit keeps time down to 4 frames a second, in recording and in playing. Otherwise the liquid slows down below 20.
+- An unsaved skit has no Undo either.
+- Any change to how the liquid flows would change the skits that have been saved and sent. The test of rules/sample_skit.txt is there to notice that.
 
 ## The rules
 
@@ -57,6 +69,11 @@ It's written in Stet, whose pages are experimental. It has only been tried in Ch
 - Proved: drops that are read back from a pose's code measure the same as those that were saved, in every count, height and slant, so they make the same mood.
 - Only tested: that a code does read back, with its magnets and caption, and that the page, the album and the photo's name show that mood. So is all of the holding: that nothing moves, what wakes it and what doesn't, and the line that says so.
 
+**A skit plays back as it was performed.**
+- Proved: a skit's liquid, magnets and switch at any moment are the same whether it's being recorded, played or jumped to, and recording on changes no earlier moment. What's proved here about the drops, the spikes, the face and the magnets is proved for every scene, so it holds in a forged skit too.
+- Proved: no skit has more than 900 ticks, which is 15 seconds, and no skit's code has more than 16,000 characters.
+- Only tested: that a skit takes in what the player did, that its code reads back exactly, and that one that's cut short or altered is refused. So is all that the page does with a skit: showing the right moment at any frame rate, his eyes, the caption, taking over, and the album's last face.
+
 **The photo's foot has the caption, or his remark if that's blank.**
 - Proved: the one line that's written on a photo is those words in quotation marks, less any spaces around them.
 - Only tested: that it's in the downloaded file, where it lies, and that other capitals give other pixels. No test reads the letters themselves from the pixels.
@@ -65,7 +82,7 @@ It's written in Stet, whose pages are experimental. It has only been tried in Ch
 - Proved: its spot and the middle of its horseshoe stay on the stage, whatever a drag, a trick or a link asks for.
 
 **A broken link costs nothing.**
-- Proved: an address that has no readable pose asks for no change to the scene or the caption.
+- Proved: an address that has no readable pose or skit asks for no change to the scene, the caption, the skit or a recording.
 
 Nothing else is proved about the drawing or the photo, and nothing about the controls or the album. Page tests use the controls and read back the figures. They also decode the downloaded photo, and compare it with the page. No test judges how handsome he is.
 
@@ -73,6 +90,6 @@ The physics is a toy's. Magnets' strengths add, and never cancel. A millimeter o
 
 ## The code
 
-In site/src, rules/ has the liquid, the field and the face, with no page in them. paint/ draws on the 2D canvas, and shades the liquid in Wasm. play.stet has the scene's state, and views/ has the controls. png_reading.tests decodes the photo for its tests, since this copy of Stet has no PNG library.
+In site/src, rules/ has the liquid, the field, the face and skits, with no page in them. paint/ draws on the 2D canvas, and shades the liquid in Wasm. play.stet has the scene's state, and views/ has the controls. png_reading.tests decodes the photo for its tests, since this copy of Stet has no PNG library.
 
-The page uses Stet's look, icons, toasts and gestures. It leaves out widgets/shortcuts, since its keys belong to the focused magnet, and extra/sortable, since the album is simply newest first.
+The page uses Stet's look, icons, toasts and gestures. It leaves out widgets/shortcuts, since its keys belong to the focused magnet, and extra/sortable, since the album is simply newest first. The skit's slider has one thumb, so it's the browser's own.
