@@ -19,12 +19,15 @@ It's written in Stet, whose pages are experimental. It has only been tried in Ch
 - **Show me how** leads the magnets to nine of his fourteen moods. The rest are yours to find.
 - **Save pose** keeps the face and its caption in this browser. If the browser refuses, the album warns until a save works. **Photo** downloads it, and **Copy link** puts the whole pose in an address for a friend.
 - A pose that's restored, or opened from a link, holds still until you touch a magnet, a distance, the switch or a trick. A line under the face says so. You can caption, save, photograph and send it without waking it.
+- Where the controls stand beside the picture, notices keep off it and the words under it.
 
 ## Skits
 
 - **Record** starts from the face as it stands, and takes in all that the magnets, their distances and the switch do, until **Stop** or for 15 seconds. Time in a hidden tab doesn't count. Choosing from the album, or opening a readable link, drops an unfinished recording. The page keeps its skit until another is finished or opened.
 - **Play** runs it once and holds its last moment. **Pause** holds the present one, and the slider any tenth of a second. Play goes on from a held moment, and otherwise starts again. Whatever wakes a pose takes over from a skit, and doesn't change it.
-- The caption is the punchline: while a skit plays he makes his own remarks, and the caption shows once it's paused or over.
+- **Start here** cuts off all that comes before the held moment, and **End here** all that comes after it. That moment stays held, the slider and the length count from the new start, and the focus goes to Play. What's left plays just as it did. A cut has no Undo, and changes neither the caption nor the album.
+- Those two work only while a moment of the skit is held, and not while it's still being found. Each is disabled where it would cut nothing, or leave less than a tenth of a second. The slider's last step counts as a tenth, though rounding can make it as short as half of one.
+- The caption is the punchline: while a skit plays he makes his own remarks, and the caption shows once it's paused or over. Meanwhile the Caption box hides its words too, unless it has the focus.
 - **Save pose**, **Photo** and **Copy link** keep the present moment, and interrupt nothing.
 - **Save skit** puts it in the album, and **Copy skit link** in an address with at most 16,000 characters after the #. Both take the caption that's in the box. A skit that's opened shows its first moment for a second, and then plays. A link that's cut short, unreadable or over 15 seconds gets a warning, and changes nothing.
 
