@@ -2,7 +2,7 @@
 import ./cues { Cue }
 import ./magnets { Color }
 import ./scenes { Scene }
-import ./skits { Skit, ticks_per_tenth }
+import ./skits { Cut, Skit, ticks_per_tenth }
 
 // The liquid can't run backward, and takes a while to run through a whole skit. So `marks` keeps
 // the scene at each tenth of a second, as far as it has been worked out.
@@ -82,6 +82,14 @@ pub fn Reel.seek(edit self, tick: Int) {
   @scene = @marks[tenth].value
   if tick - @tick >= ticks_per_tenth { return }
   while @tick < tick { @advance() }
+}
+
+// Makes the present moment the skit's first or last.
+pub fn Reel.cut(edit self, how: Cut) {
+  require @skit.can_cut(how, @tick)
+
+  @skit.cut(how, @tick)
+  @marks.truncate(@skit.ticks() / ticks_per_tenth + 1)
 }
 
 pub fn Reel.can_reach(self, tick: Int) -> Bool { tick < @marks.size * ticks_per_tenth }

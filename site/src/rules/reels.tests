@@ -81,3 +81,25 @@ test "catching up takes in the last move, even when the skit is as busy as it ca
   reel.catch_up(hands)
   expect reel.has_taken_in(hands) and reel.tick == ticks
 }
+
+test "however often it's cut, a skit has the very moments that were between the cuts" (
+  cuts: [(Cut, u8); 4],
+) {
+  (recorded, seen) = performed(List.filled(26, Act.juggle))
+  var reel = recorded, first = 0, last = 26
+  for (how, place) in cuts {
+    tick = first + Int(place) % (last - first + 1)
+    reel.seek(tick)
+    if not reel.skit.can_cut(how, tick) { continue }
+    reel.cut(how)
+    if how == :start_here { first = tick } else { last = tick }
+    expect reel.tick == tick and reel.scene == seen[tick].0 and reel.is_marked()
+  }
+
+  reel.seek(reel.skit.tick_at(0))
+  for tick in first..=last {
+    expect (reel.scene, reel.skit.held_at(reel.tick)) == seen[tick]
+    expect reel.is_at_end() == (tick == last)
+    if not reel.is_at_end() { reel.advance() }
+  }
+}

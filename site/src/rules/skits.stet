@@ -9,10 +9,19 @@ import ./stage { Point }
 pub const most_ticks = 15 * ticks_per_second
 pub const ticks_per_tenth = ticks_per_second / 10
 
-pub type Skit { pub readonly start: Scene, pub readonly cues: List<Cue> }
-  // No skit is longer than 15 seconds, or too busy for a link.
+// Ticks count from `start`, but only those from `first_tick` on are shown. The ones that were cut
+// off before it stay as a lead-in: a code has no room for that moment's exact liquid, and a rounded
+// one would flow to another ending.
+pub type Skit {
+  pub readonly start: Scene,
+  pub readonly cues: List<Cue>,
+  pub readonly first_tick: Int = 0,
+  pub readonly is_cut: Bool = false,
+}
+  // No skit is longer than 15 seconds, or too busy for a link. A cut may leave just the busy part.
   claim @cues.size <= 900
-  claim @cues.sum(cue => cue.size()) <= room_for(@cues.size)
+  claim @cues.sum(cue => cue.size()) <= room_for(if @is_cut { 900 } else { @cues.size })
+  claim if @is_cut { 0 <= @first_tick < @cues.size } else { @first_tick == 0 }
 
 // The bytes that a link can spare for the cues of so many ticks. That's enough to move two magnets
 // in every tick, or all four in every other.
@@ -40,9 +49,11 @@ pub fn as_place(velocity: Point) -> Point { velocity / 2.0 + 512.0 }
 
 pub fn as_velocity(place: Point) -> Point { (place - 512.0) * 2.0 }
 
+// This counts the lead-in too, so it's the last moment's tick.
 pub fn Skit.ticks(self) -> Int { @cues.size }
 
-pub fn Skit.is_full(self) -> Bool { @cues.size >= most_ticks }
+// Whether it takes no more ticks.
+pub fn Skit.is_full(self) -> Bool { @is_cut or @cues.size >= most_ticks }
 
 // Adds a tick. If there's no room for the cue's moves, they're left for the next one.
 pub fn Skit.add(edit self, cue: Cue) {
@@ -63,25 +74,50 @@ fn Skit.has_room_for(self, bytes: Int) -> Bool {
   @cues.sum(cue => cue.size()) + bytes <= room_for(@cues.size + 1)
 }
 
+pub type Cut = start_here | end_here
+
+// A cut has to take something off, and leave a tenth of a second. The slider's last step counts as
+// one, so that a skit can be cut at every stop between its ends.
+pub fn Skit.can_cut(self, how: Cut, tick: Int) -> Bool {
+  match how {
+    :start_here => @first_tick < tick <= max(@ticks() - ticks_per_tenth, @tick_at(@tenths() - 1))
+    :end_here => @first_tick + ticks_per_tenth <= tick < @ticks()
+  }
+}
+
+pub fn Skit.cut(edit self, how: Cut, tick: Int) {
+  require @can_cut(how, tick)
+
+  match how {
+    :start_here => @first_tick = tick
+    :end_here => @cues.truncate(tick)
+  }
+
+  @is_cut = true
+}
+
 // The magnet that was in the player's hand after so many ticks.
 pub fn Skit.held_at(self, tick: Int) -> Color? {
   if tick == 0 { none } else { @cues[tick - 1].held }
 }
 
 // Its length, to the nearest tenth of a second.
-pub fn Skit.tenths(self) -> Int { max(1, (@ticks() + ticks_per_tenth / 2) / ticks_per_tenth) }
+pub fn Skit.tenths(self) -> Int {
+  max(1, (@ticks() - @first_tick + ticks_per_tenth / 2) / ticks_per_tenth)
+}
 
 // The last tenth stands for the very end.
 pub fn Skit.tick_at(self, tenth: Int) -> Int {
   require tenth >= 0
 
-  claim 0 <= result <= @ticks()
+  claim 0 <= @first_tick <= result <= @ticks()
 
-  if tenth >= @tenths() { @ticks() } else { tenth * ticks_per_tenth }
+  if tenth >= @tenths() { @ticks() } else { @first_tick + tenth * ticks_per_tenth }
 }
 
 pub fn Skit.tenth_at(self, tick: Int) -> Int {
-  if tick >= @ticks() { @tenths() } else { min(tick / ticks_per_tenth, @tenths() - 1) }
+  if tick >= @ticks() { return @tenths() }
+  min((tick - @first_tick) / ticks_per_tenth, @tenths() - 1)
 }
 
 // As in "8 s" or "0.5 s".

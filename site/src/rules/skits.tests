@@ -69,3 +69,28 @@ test "a skit's length is rounded to a tenth, and the last tenth is its very end"
     expect skit.tick_at(tenth) == 6 * tenth and skit.tenth_at(6 * tenth) == tenth
   }
 }
+
+test "a cut has to take something off, and leave a tenth of a second" {
+  var skit = idle_for(72)
+  skit.cut(:start_here, 12)
+  ticks: List<Int> = [0, 11, 12, 13, 17, 18, 66, 67, 71, 72, 73]
+  expect ticks.filter(tick => skit.can_cut(:start_here, tick)) == [13, 17, 18, 66]
+  expect ticks.filter(tick => skit.can_cut(:end_here, tick)) == [18, 66, 67, 71]
+  expect not idle_for(each(0..=6)).can_cut(each(Cut.all), each(0..=6))
+}
+
+test "a skit of about 10 s can be cut at each stop but the slider's ends, and counts from there" {
+  whole = idle_for(each(597..=602))
+  for tenth in 0..=100 {
+    tick = whole.tick_at(tenth)
+    for how in Cut.all {
+      expect whole.can_cut(how, tick) == (0 < tenth < 100)
+      if not whole.can_cut(how, tick) { continue }
+      var skit = copy whole
+      skit.cut(how, tick)
+      expected = if how == :start_here { (0, 100 - tenth) } else { (tenth, tenth) }
+      expect (skit.tenth_at(tick), skit.tenths()) == expected
+      expect skit.tick_at(expected.0) == tick
+    }
+  }
+}
