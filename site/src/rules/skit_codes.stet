@@ -1,22 +1,25 @@
 // A skit is saved and shared with its caption, as a code that's safe in a link.
 //
 // The code is "skit.", the code of a pose that has the first scene and the caption, a dot, and the
-// base64 of these bytes: a version, a velocity for each drop, the number of cues, the cues, and a
-// checksum of the pose's code and those bytes.
+// base64 of these bytes: a version, a velocity for each drop, the number of cues, the cues, the
+// first tick if the skit has been cut, and a checksum of the pose's code and those bytes.
 import codec
 import crc { crc32 }
 import ./cues { Cue }
 import ./liquid { drop_count }
 import ./poses { Pose }
+import ./scenes { Scene }
 import ./skits { Skit }
 
 pub data Captioned { skit: Skit, caption: Text }
 
 pub const prefix = "skit."
 
-// A change to how the liquid flows would change every skit that's been sent, and needs a new
-// version.
-const version = 1
+// A change to how the liquid flows would change every skit that's been sent, and needs new
+// versions.
+const uncut_version = 1
+const cut_version = 2
+
 const velocities_start = 1
 const count_start = velocities_start + 3 * drop_count
 const cues_start = count_start + 2
@@ -25,7 +28,7 @@ const checksum_size = 4
 pub fn Captioned.code(self) -> Text {
   claim result.size <= 16_000
 
-  var bytes: List<u8> = [version]
+  var bytes: List<u8> = [if @skit.is_cut { cut_version } else { uncut_version }]
   for done, velocity in @skit.start.liquid.velocities {
     invariant bytes.size == velocities_start + 3 * done
 
@@ -39,6 +42,7 @@ pub fn Captioned.code(self) -> Text {
     bytes.extend(cue.bytes())
   }
 
+  if @skit.is_cut { bytes.put_be16(u16(@skit.first_tick)) }
   sealed(Pose { scene: @skit.start, caption: @caption }.code(), bytes)
 }
 
@@ -54,7 +58,7 @@ pub fn Captioned.from_code(code: Str) -> Captioned? {
   (pose_code, some(motion)) = (try code.strip_prefix(prefix)).cut('.') else return none
   bytes = try codec.from_base64_exact(motion, codec.base64_url_safe)
   end = bytes.size - checksum_size
-  if end < cues_start or bytes[0] != version { return none }
+  if end < cues_start { return none }
   if bytes.be32(end) != checksum(pose_code, bytes[..end]) { return none }
 
   var first = try Pose.from_code(pose_code)
@@ -62,8 +66,18 @@ pub fn Captioned.from_code(code: Str) -> Captioned? {
     skits.as_velocity(poses.unpacked(bytes[velocities_start + 3 * drop..]))
   }))
 
-  script = try cues_in(bytes[cues_start..end], try bytes.be16(count_start))
-  Captioned { skit: try Skit.of(first.scene, script), caption: first.caption }
+  Captioned { skit: try skit_in(bytes[..end], first.scene), caption: first.caption }
+}
+
+fn skit_in(bytes: [u8], start: Scene) -> Skit? {
+  count = try bytes.be16(count_start)
+  if bytes[0] == uncut_version {
+    return Skit.of(start, try cues_in(bytes[cues_start..], count))
+  }
+
+  cues_end = bytes.size - 2
+  if bytes[0] != cut_version or cues_end < cues_start { return none }
+  Skit.of_cut(start, try cues_in(bytes[cues_start..cues_end], count), try bytes.be16(cues_end))
 }
 
 // None unless the bytes are exactly that many cues.

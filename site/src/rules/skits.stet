@@ -44,6 +44,13 @@ pub fn Skit.of(take start: Scene, take script: List<Cue>) -> Skit? {
   Skit { start, cues: script }
 }
 
+// A skit that has been cut. None if it would be too long or too busy, or has nothing left.
+pub fn Skit.of_cut(take start: Scene, take script: List<Cue>, first_tick: Int) -> Skit? {
+  if not (0 <= first_tick < script.size <= most_ticks) { return none }
+  if script.sum(cue => cue.size()) > room_for(most_ticks) { return none }
+  Skit { start, cues: script, first_tick, is_cut: true }
+}
+
 // A velocity is rounded and coded as if it were a place, which keeps it to half a unit a second.
 pub fn as_place(velocity: Point) -> Point { velocity / 2.0 + 512.0 }
 
