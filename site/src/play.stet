@@ -48,11 +48,13 @@ pub live is_held = @activity is :posing | :paused | :seeking(_, _)
 pub live is_recording = @activity is :recording(_)
 pub live is_playing = @activity is :playing | :seeking(_, true)
 
+live first_tick = @reel?.skit.first_tick else 0
+
 // Where Play would go on from, in ticks and in tenths of a second.
 live playhead = match @activity {
   :playing | :paused => @reel?.tick else 0
   :seeking(tick, _) => tick
-  else => 0
+  else => @first_tick
 }
 
 pub live place = @reel.map(reel => reel.skit.tenth_at(@playhead)) else 0
@@ -84,7 +86,11 @@ pub fn distraction(in_hand: Color?) -> Point? {
   color = match @activity {
     :flowing | :recording(_) => in_hand
     :posing => none
-    else => if @reel is some(reel) { reel.skit.held_at(reel.tick) } else { none }
+    else => if @reel is some(reel) and not reel.is_in_lead_in() {
+      reel.skit.held_at(reel.tick)
+    } else {
+      none
+    }
   }
 
   @scene.magnets.horseshoe(try color)
@@ -203,15 +209,15 @@ pub fn stop() {
 pub fn open(opened: Captioned) {
   @reel = Reel(opened.skit)
   @caption = opened.caption
-  show_skit(:playing)
+  seek(opened.skit.first_tick, will_play: true)
 
-  // Its first moment shows for a second.
+  // Its first moment shows for a second, once it has been found.
   @ticks_owed = -F64(ticks_per_second)
 }
 
 pub fn play() {
   is_over = @playhead == @reel?.skit.ticks()
-  seek(if is_over { 0 } else { @playhead }, will_play: true)
+  seek(if is_over { @first_tick } else { @playhead }, will_play: true)
 }
 
 fn play_for(seconds: F64) {
@@ -229,11 +235,15 @@ pub fn hold_at(tenth: Int) {
 }
 
 fn seek(tick: Int, will_play: Bool = false) {
+  @ticks_owed = 0.0
+  approach(tick, will_play)
+}
+
+fn approach(tick: Int, will_play: Bool) {
   some(sought) = edit @reel else return
   sought.seek(tick)
   arrived: Activity = if will_play { :playing } else { :paused }
   show_skit(if sought.tick == tick { arrived } else { :seeking(tick, will_play) })
-  @ticks_owed = 0.0
 }
 
 // A skit that's been opened is marked a tenth at a time, so that the page never stalls. That waits
@@ -253,15 +263,13 @@ task mark_reel {
 fn mark_ahead() {
   some(marked) = edit @reel else return
   marked.mark_ahead()
-  if @activity is :seeking(tick, will_play) and marked.can_reach(tick) {
-    seek(tick, will_play: will_play)
-  }
+  if @activity is :seeking(tick, will_play) and marked.can_reach(tick) { approach(tick, will_play) }
 }
 
-// Puts the reel's moment on the stage.
+// Puts the reel's moment on the stage, unless it's one that was cut off.
 fn show_skit(next: Activity) {
   shown = @reel else return
   stir()
-  @scene = shown.scene
+  if not shown.is_in_lead_in() { @scene = shown.scene }
   @activity = next
 }

@@ -1,10 +1,12 @@
 import test_tabs { BrowserTab, css, wait }
 import ./helpers {
-  copied_code, drag, line_under, is_eye_white_at, mood, move_pointer, open_at, open_page, wake,
+  copied_code, drag, line_under, is_eye_white_at, mood, move_pointer, open_at, open_page, slider,
+  timer, wake,
 }
 import ./rules/cues { Cue }
 import ./rules/grooves
 import ./rules/liquid { Liquid }
+import ./rules/reels { Reel }
 import ./rules/skit_codes { Captioned }
 import ./rules/stage { point }
 
@@ -185,6 +187,59 @@ test "each kind of touch takes over from a skit, playing or paused, and leaves i
   }
 
   expect copied_code(tab, button: "Copy skit link") == code
+}
+
+// That fall without its first 14 ticks, and the codes of the moments that are left.
+fn late_fall() -> (Text, List<Text>) {
+  var sent = Captioned.from_code(fall(:slick)) else panic("it's unreadable")
+  var played = Reel(sent.skit), moments = List<Text>()
+  while not played.is_at_end() {
+    played.advance()
+    if played.tick >= 14 {
+      moments.push(Pose { scene: played.scene, caption: "" }.code())
+    }
+  }
+
+  sent.skit.cut(:start_here, 14)
+  (sent.code(), moments)
+}
+
+test "a cut skit opens on its new first moment for a second, and what was cut off never shows" {
+  set_time_limit(120s)
+  (code, moments) = late_fall()
+  tab = open_page()
+  tab.visit("/#{code}")
+
+  // All that was cut off has the red magnet down, and he's still as he was.
+  expect line_under(tab) == "Finding that moment…" and timer(tab) == "0.0 / 0.8 s"
+  expect tab.value("Red distance") == "100" and mood(tab) == "Deadpan"
+  wait(950ms)
+  expect tab.value("Red distance") == "20" and copied_code(tab) == moments[0]
+  wait(1s)
+  expect timer(tab) == "0.8 / 0.8 s" and copied_code(tab) == moments.last()
+
+  tab.type(slider, "0.3")
+  expect copied_code(tab) == moments[18]
+  wake(tab)
+  expect timer(tab) == "0.0 / 0.8 s"
+  tab.click("Play")
+  expect copied_code(tab) == moments[0] and copied_code(tab, button: "Copy skit link") == code
+}
+
+test "a cut skit can be copied, paused or taken over before its first moment has been found" {
+  set_time_limit(120s)
+  (code, moments) = late_fall()
+  tab = open_page()
+  tab.visit("/#{code}")
+  button = each("Copy link", "Pause", "Deadpan")
+  tab.click(button)
+  wait(200ms)
+  if button == "Deadpan" {
+    expect line_under(tab) == "" and tab.value("Red distance") == "100"
+    tab.click("Play")
+  }
+
+  expect copied_code(tab) == moments[0] and tab.is_enabled("Play") == (button == "Pause")
 }
 
 test "no order of presses breaks a page that has a skit" {

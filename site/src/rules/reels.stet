@@ -33,6 +33,8 @@ pub fn Reel.new(skit: Skit) -> Reel {
 
 pub fn Reel.is_at_end(self) -> Bool { @tick == @skit.ticks() }
 
+pub fn Reel.is_in_lead_in(self) -> Bool { @tick < @skit.first_tick }
+
 // Adds a tick in which the magnets and the switch are as the player has them in `hands`.
 pub fn Reel.record(edit self, hands: Scene, held: Color?) {
   require @is_at_end() and not @skit.is_full()
