@@ -103,15 +103,16 @@ main > header p { margin: 0.35rem 0 0 }
   box-shadow: 0.5rem 0 var(--wall), -0.5rem 0 var(--wall);
 }
 
-.transport ~ section * { scroll-margin-top: 5.5rem }
+.transport ~ section * { scroll-margin-top: 7rem }
 .transport button { gap: 0.3rem; padding-inline: 0.4rem }
-.transport svg { width: 0.75rem; height: 0.75rem; fill: currentColor }
+.transport svg { width: 0.75rem; height: 0.75rem }
+.transport > button svg { fill: currentColor }
 #record svg, .timeline .recording { color: light-dark(#b92c1f, #ff9d92) }
 
-/* The time keeps its room whatever it says, so that the slider stays put. */
-.timeline { grid-column: 1 / -1; display: flex; align-items: center; gap: 0.4rem; height: 2rem }
-.timeline input { flex: 1; min-width: 0 }
-.timeline span { flex: 0 0 5rem; font-size: 0.8rem; font-variant-numeric: tabular-nums; text-align: right; white-space: nowrap }
+/* The time keeps its room whatever it says, so that the buttons beside it stay put. */
+.timeline { grid-column: 1 / -1; display: grid; grid-template-columns: auto 1fr auto; gap: 0.25rem; align-items: center; padding-bottom: 0.25rem }
+.timeline input { grid-column: 1 / -1; width: 100%; min-width: 0 }
+.timeline span { font-size: 0.8rem; font-variant-numeric: tabular-nums; text-align: center; white-space: nowrap }
 .timeline .recording { font-weight: 600 }
 
 .distances { display: grid; grid-template-columns: 1fr 1fr; gap: 0.25rem 1.25rem }
@@ -181,7 +182,7 @@ main > header p { margin: 0.35rem 0 0 }
   main { grid-template: "title" "portrait" "controls" / minmax(0, 44rem); padding: 0.75rem }
   h1 { font-size: 1.4rem }
   .portrait { position: static; margin: 0; padding: 0.4rem 0.4rem 0; scroll-margin-top: 0.75rem }
-  .controls .transport { position: static; padding-top: 0; border: none }
+  .controls .transport { position: static; margin-top: -0.4rem; padding-top: 0; border: none }
 
   /* There's room for a long caption, so that the buttons under it stay put when it appears. */
   .portrait figcaption { min-height: 4.75rem }

@@ -98,16 +98,23 @@ pub const recording_line = "Recording a skit."
 pub const playing_line = "Skit playing. Touch a magnet to take over."
 pub const held_line = "Skit held. Touch a magnet to wake it."
 
-// The page with an 8 s skit, in which he loses both brows and gets them back.
-pub fn open_with_skit() -> BrowserTab {
+// The page with a skit in which he loses both brows and gets them back. That takes 8 s, after the
+// `dead_air`.
+pub fn open_with_skit(dead_air: Duration = 0s) -> BrowserTab {
   tab = open_page()
   tab.click("Record")
+  wait(dead_air)
   tab.click("Bereft")
   wait(4s)
   tab.click("Deadpan")
   wait(4s)
   tab.click("Stop")
   tab
+}
+
+pub fn cut_at(tab: BrowserTab, seconds: Str, button: Str) {
+  tab.type(slider, seconds)
+  tab.click(button)
 }
 
 // The page with a 1 s skit, in which a brow goes up.

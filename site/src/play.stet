@@ -10,7 +10,7 @@ import ./rules/reels { Reel }
 import ./rules/scenes { Scene }
 import ./rules/settling { Watch }
 import ./rules/skit_codes { Captioned }
-import ./rules/skits { Skit }
+import ./rules/skits { Cut, Skit }
 import ./rules/stage { Point }
 import ./rules/tricks { Performance, Trick }
 
@@ -232,6 +232,15 @@ pub fn pause() { seek(@playhead) }
 
 pub fn hold_at(tenth: Int) {
   if @reel is some(reel) { seek(reel.skit.tick_at(tenth)) }
+}
+
+// A cut has no Undo, so it waits until its moment has been found and can be seen.
+pub fn can_cut(how: Cut) -> Bool {
+  @activity is :paused and @reel is some(reel) and reel.skit.can_cut(how, reel.tick)
+}
+
+pub fn cut(how: Cut) {
+  if can_cut(how) and edit @reel is some(held) { held.cut(how) }
 }
 
 fn seek(tick: Int, will_play: Bool = false) {

@@ -161,10 +161,12 @@ test "a moment that's asked for before it's been worked out is found, and the pa
   tab.visit("/#{Captioned { skit: idle_for(240), caption: "" }.code()}")
   tab.type(slider, "3")
   expect line_under(tab) == "Finding that moment…" and timer(tab) == "3.0 / 4 s"
+  expect tab.is_disabled("Start here") and tab.is_disabled("End here")
   match each(Haste.all) {
     :waiting => {
       wait(200ms)
       expect line_under(tab) == held_line and timer(tab) == "3.0 / 4 s"
+      expect tab.is_enabled("Start here") and tab.is_enabled("End here")
     }
     :copying => {
       hasty = copied_code(tab)

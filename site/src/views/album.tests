@@ -1,7 +1,7 @@
 import test_tabs { BrowserTab, css, wait }
 import ../helpers {
-  copied_code, drag, is_liquid_at, line_under, mood, open_page, open_posed, open_with_short_skit,
-  open_with_skit, place_of, playing_line, recording_line, timer, words,
+  copied_code, cut_at, drag, held_line, is_liquid_at, line_under, mood, open_page, open_posed,
+  open_with_short_skit, open_with_skit, place_of, playing_line, recording_line, timer, words,
 }
 import ../rules/stage { point }
 
@@ -207,6 +207,44 @@ test "a skit is saved with its last face and the caption in the box, whatever is
   expect captions(tab) == ["Well?"] and words(tab) == "Well?"
   tab.type("Caption", "")
   expect (copied_code(tab, button: "Copy skit link"), copied_code(tab)) == (skit, last)
+}
+
+test "a cut skit is saved beside the whole one, which stays as it was" {
+  set_time_limit(5m)
+  tab = open_with_skit(dead_air: 2s)
+  tab.click("Save skit")
+  cut_at(tab, "6", "End here")
+  tab.click("Save skit")
+  tab.reload()
+  expect tab.texts(css(".album .length")) == ["Skit, 6 s", "Skit, 10 s"]
+  expect tab.is_visible("Play skit of 6 s, Bereft: I was using those.")
+
+  tab.click("Play skit of 10 s, Deadpan: This is my excited face.")
+  wait(10900ms)
+  expect line_under(tab) == playing_line
+  wait(200ms)
+  expect line_under(tab) == held_line and timer(tab) == "10.0 / 10 s"
+}
+
+test "a skit from the album can be cut, and cut again, and the album changes only on saving" {
+  set_time_limit(120s)
+  tab = open_with_short_skit()
+  last = copied_code(tab)
+  for length in ["1", "0.7"] {
+    tab.click("Save skit")
+    stored = tab.stored(:local, "poses")
+    tab.click("Play skit of {length} s, Skeptical: Go on.")
+    wait(200ms)
+    cut_at(tab, "0.3", "Start here")
+    expect tab.stored(:local, "poses") == stored
+  }
+
+  tab.click("Save skit")
+  tab.reload()
+  expect tab.texts(css(".album .length")) == ["Skit, 0.4 s", "Skit, 0.7 s", "Skit, 1 s"]
+  tab.click("Play skit of 0.4 s, Skeptical: Go on.")
+  wait(1600ms)
+  expect timer(tab) == "0.4 / 0.4 s" and copied_code(tab) == last
 }
 
 test "a skit is deleted, brought back and refused as a pose is" {

@@ -1,9 +1,9 @@
-// The controls that record a skit and play it.
+// The controls that record a skit, play it and cut it.
 import browser
 import icons { Icon }
 import ../play
 import ../rules/cues { ticks_per_second }
-import ../rules/skits { in_seconds, most_ticks }
+import ../rules/skits { Cut, in_seconds, most_ticks }
 
 live can_play = play.reel is not none and not play.is_recording
 
@@ -54,6 +54,7 @@ view Timeline() {
       on.click={play.hold_at(play.place)}
       on.keydown={if is_for_slider(event) { play.hold_at(play.place) }}
     />
+    <CutButton how={:start_here} label="Start here"/>
     <span role="timer" class.recording={play.is_recording}>
       if play.activity is :recording(recorded) {
         "{(most_ticks - recorded.tick).ceil_div(ticks_per_second)} s left"
@@ -63,7 +64,21 @@ view Timeline() {
         "{(F64(play.place) / 10.0).to_fixed(1)} / {in_seconds(@tenths)}"
       }
     </span>
+    <CutButton how={:end_here} label="End here"/>
   </div>
+}
+
+view CutButton(how: Cut, label: Str) {
+  <button
+    class="small"
+    disabled={not play.can_cut(how)}
+    on.click={
+      play.cut(how)
+      Window.focus("play")
+    }
+  >
+    <Icon name={icons.scissors}/>{label}
+  </button>
 }
 
 fn is_for_slider(event: KeyEvent) -> Bool {

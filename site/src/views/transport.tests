@@ -1,6 +1,6 @@
 import test_tabs { BrowserTab, css, wait }
 import ../helpers {
-  copied_code, counts, gaps, held_line, is_liquid_at, line_under, mood, open_at, open_page,
+  copied_code, counts, cut_at, gaps, held_line, is_liquid_at, line_under, mood, open_at, open_page,
   open_with_short_skit, open_with_skit, place_of, playing_line, recording_line, slider, timer,
   words,
 }
@@ -278,6 +278,104 @@ test "only the buttons that apply are enabled, and the focus goes to the next on
   expect tab.is_focused("Play")
 }
 
+test "Start here makes the held moment the first, and the rest plays just as it did" {
+  set_time_limit(5m)
+  tab = open_with_skit(dead_air: 2s)
+  last = copied_code(tab)
+  tab.type(slider, "2")
+  first = copied_code(tab)
+  tab.click("Start here")
+  wait(500ms)
+  expect timer(tab) == "0.0 / 8 s" and line_under(tab) == held_line and copied_code(tab) == first
+  expect mood(tab) == "Deadpan" and gaps(tab) == ["100 mm", "100 mm", "100 mm", "100 mm"]
+
+  tab.click("Play")
+  wait(3500ms)
+  expect timer(tab) == "3.5 / 8 s" and mood(tab) == "Bereft" and counts(tab)[3] == "360"
+  expect gaps(tab) == ["18 mm", "18 mm", "100 mm", "100 mm"]
+  wait(4400ms)
+  expect line_under(tab) == playing_line
+  wait(100ms)
+  expect timer(tab) == "8.0 / 8 s" and line_under(tab) == held_line and copied_code(tab) == last
+  expect mood(tab) == "Deadpan" and counts(tab) == ["180", "180", "240", "0"]
+
+  tab.click("Play")
+  expect copied_code(tab) == first
+}
+
+test "End here makes the held moment the last, and leaves the caption alone" {
+  set_time_limit(5m)
+  tab = open_with_skit(dead_air: 2s)
+  tab.type("Caption", "Mine.")
+  tab.type(slider, "6")
+  last = copied_code(tab)
+  tab.click("End here")
+  expect timer(tab) == "6.0 / 6 s" and line_under(tab) == held_line and copied_code(tab) == last
+  expect mood(tab) == "Bereft" and words(tab) == "Mine."
+
+  tab.click("Play")
+  expect timer(tab) == "0.0 / 6 s" and mood(tab) == "Deadpan"
+  wait(5900ms)
+  expect line_under(tab) == playing_line
+  wait(100ms)
+  expect line_under(tab) == held_line and copied_code(tab) == last
+}
+
+const cuts: List<Text> = ["Start here", "End here"]
+
+fn enabled_cuts(tab: BrowserTab) -> List<Text> { cuts.filter(it => tab.is_enabled(it)) }
+
+test "a skit is cut only at a held moment between its ends, and the focus then goes to Play" {
+  set_time_limit(5m)
+  tab = open_with_skit(dead_air: 2s)
+  tab.click("Save pose")
+  for seconds in ["0", "0.1", "9.9", "10"] {
+    tab.type(slider, seconds)
+    expect enabled_cuts(tab) == if seconds is "0" | "10" { [] } else { cuts }
+  }
+
+  for other in ["Record", "Play", "Red magnet", css(".album .plain")] {
+    tab.type(slider, "5")
+    expect enabled_cuts(tab) == cuts
+    tab.click(other)
+    wait(200ms)
+    expect enabled_cuts(tab).is_empty()
+    if other == "Record" { tab.click(css(".album .plain")) }
+  }
+
+  (seconds, button, key, time) =
+    each(("0.1", "End here", "enter", "0.1 / 0.1 s"), ("9.9", "Start here", "space", "0.0 / 0.1 s"))
+
+  tab.type(slider, seconds)
+  tab.press_in(button, key)
+  wait(100ms)
+  expect timer(tab) == time and tab.is_focused("Play") and enabled_cuts(tab).is_empty()
+}
+
+test "there's nothing to cut before there's a skit" { expect enabled_cuts(open_page()).is_empty() }
+
+test "a moment that Pause holds between two tenths is the one that's cut at" {
+  set_time_limit(120s)
+  tab = open_with_short_skit()
+  last = copied_code(tab)
+  tab.click("Play")
+  wait(950ms)
+  tab.click("Pause")
+  expect enabled_cuts(tab) == ["End here"]
+
+  tab.press_in(slider, "home")
+  tab.click("Play")
+  wait(50ms)
+  tab.click("Pause")
+  first = copied_code(tab)
+  expect enabled_cuts(tab) == ["Start here"]
+  tab.click("Start here")
+  for (key, moment) in [("end", last), ("home", first)] {
+    tab.press_in(slider, key)
+    expect copied_code(tab) == moment
+  }
+}
+
 test "the controls are in view with the whole face, and nothing moves as they change" {
   set_time_limit(120s)
   tab = open_page()
@@ -286,7 +384,8 @@ test "the controls are in view with the whole face, and nothing moves as they ch
   tab.resize(width, 800)
   tab.scroll_by(css(".stage"), 0.0, -2000.0)
   wait(100ms)
-  parts = [css(".stage"), css(".timeline input")] + buttons.map(it => css("#{it.lower_ascii()}"))
+  parts =
+    [css(".stage"), css(".timeline input")] + buttons.map(it => css("#{it.lower_ascii()}")) + cuts
   places = parts.map(part => tab.bounding_box(part))
   for box in places {
     expect box.x >= 0.0 and box.x + box.width <= F64(width)
@@ -298,6 +397,12 @@ test "the controls are in view with the whole face, and nothing moves as they ch
     wait(if button == "Record" { 500ms } else { 100ms })
     expect parts.map(part => tab.bounding_box(part)) == places
     expect not tab.overflows_horizontally(css("html"))
+  }
+
+  for button in cuts {
+    cut_at(tab, "0.1", button)
+    wait(100ms)
+    expect tab.is_disabled(button) and parts.map(part => tab.bounding_box(part)) == places
   }
 }
 
