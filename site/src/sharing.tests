@@ -1,7 +1,8 @@
 import test_tabs { BrowserTab, TestColor, css, open_blank_tab, wait }
 import ./helpers {
-  color_at, copied_code, counts, drag, gaps, held_line, is_liquid_at, line_under, mood, open_at,
-  open_page, pixels_per_unit, place_of, playing_line, recording_line, slider, timer, words,
+  color_at, copied_code, counts, cut_at, drag, gaps, held_line, is_liquid_at, line_under, mood,
+  open_at, open_page, open_with_skit, pixels_per_unit, place_of, playing_line, recording_line,
+  slider, timer, words,
 }
 import ./png_reading { Image }
 import ./rules/skit_codes { Captioned, forged }
@@ -86,6 +87,39 @@ test "a friend's phone plays the skit, and keeps the caption for the end" {
   expect copied_code(friend) == last
   wait(10s)
   expect copied_code(friend) == last
+}
+
+test "a friend gets the cut skit, can't read its caption until it's over, and can cut it again" {
+  set_time_limit(5m)
+  tab = open_with_skit(dead_air: 2s)
+  cut_at(tab, "6", "End here")
+  last = copied_code(tab)
+  cut_at(tab, "2", "Start here")
+  first = copied_code(tab)
+  tab.type("Caption", "Mine.")
+  skit = copied_code(tab, button: "Copy skit link")
+  tab.close()
+
+  friend = open_blank_tab(browser: "friend")
+  friend.resize(1280, 800)
+  friend.set_frame_rate(20)
+  friend.visit("/#{skit}")
+  expect timer(friend) == "0.0 / 4 s" and mood(friend) == "Deadpan"
+  for _ in 0..25 {
+    expect not friend.screen().contains("Mine.") and friend.value("Caption") == ""
+    wait(200ms)
+  }
+
+  wait(100ms)
+  expect timer(friend) == "4.0 / 4 s" and mood(friend) == "Bereft" and words(friend) == "Mine."
+  expect friend.screen().contains("Mine.") and friend.value("Caption") == "Mine."
+
+  friend.type("Caption", "")
+  expect copied_code(friend) == last
+  friend.press_in(slider, "home")
+  expect copied_code(friend) == first
+  cut_at(friend, "3.5", "End here")
+  expect timer(friend) == "3.5 / 3.5 s"
 }
 
 test "a skit's link that's cut short or too long changes nothing, and a whole one ends a recording" {

@@ -97,6 +97,34 @@ test "Pause holds the moment and shows the caption, and Play goes on from there"
   expect words(tab) == "Hm." and line_under(tab) == held_line
 }
 
+test "the Caption box hides its words while a skit plays, unless it has the focus" {
+  set_time_limit(5m)
+  tab = open_with_skit(dead_air: 2s)
+  tab.type("Caption", "Mine.")
+  tab.click("Play")
+  wait(1s)
+  tab.click("Save pose")
+  expect tab.value("Caption") == "" and tab.is_visible("Restore Deadpan: Mine.")
+  expect tab.attribute("Caption", "placeholder") == "Hidden while the skit plays"
+
+  wait(1s)
+  tab.click("Caption")
+  expect tab.value("Caption") == "Mine."
+  tab.press("!")
+  wait(500ms)
+  expect tab.value("Caption") == "Mine.!" and line_under(tab) == playing_line
+  expect timer(tab) == "2.5 / 10 s"
+  tab.press("tab")
+  expect tab.value("Caption") == ""
+
+  // Tab selects the words, as in any box.
+  tab.press("shift+tab")
+  tab.press("o")
+  tab.press("tab")
+  tab.click(each("Pause", "Red magnet"))
+  expect tab.value("Caption") == "o" and words(tab) == "o"
+}
+
 test "a skit keeps time, and has the same moments, at any frame rate" {
   set_time_limit(120s)
   tab = open_with_short_skit()
