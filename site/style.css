@@ -175,13 +175,15 @@ main > header p { margin: 0.35rem 0 0 }
   white-space: nowrap;
 }
 
-/* In their usual corner, toasts would cover the album. */
-.toasts { --toasts-inset: auto auto 1rem 1rem }
+/* Toasts keep off the picture, and hang below the skit's buttons. In their usual corner they'd
+   cover the ones that save and copy. */
+.toasts { --toasts-inset: 13rem 1.25rem auto auto; max-width: 19rem }
 
 @media (max-width: 38rem), (max-aspect-ratio: 1) {
   main { grid-template: "title" "portrait" "controls" / minmax(0, 44rem); padding: 0.75rem }
   h1 { font-size: 1.4rem }
   .portrait { position: static; margin: 0; padding: 0.4rem 0.4rem 0; scroll-margin-top: 0.75rem }
+  .toasts { --toasts-inset: auto auto 1rem 1rem; max-width: revert-layer }
   .controls .transport { position: static; margin-top: -0.4rem; padding-top: 0; border: none }
 
   /* There's room for a long caption, so that the buttons under it stay put when it appears. */

@@ -265,6 +265,26 @@ test "a skit is deleted, brought back and refused as a pose is" {
   expect not tab.is_visible("Skit saved.")
 }
 
+test "on a desktop, notices are in view, and off the picture, its words and the skit's buttons" {
+  set_time_limit(120s)
+  tab = open_with_short_skit()
+  tab.resize(1280, 800)
+  for button in ["Copy link", "Save pose", "Save skit"] { tab.click(button) }
+
+  for scroll in [-2000.0, 2000.0] {
+    tab.scroll_by(css(".stage"), 0.0, scroll)
+    wait(300ms)
+    notices = tab.bounding_boxes(css(".toast"))
+    expect notices.size == 3 and is_in_view(tab, css(".toasts"))
+    for part in tab.bounding_boxes(css(".portrait, .transport, .ways, .album")) {
+      expect not notices.any(notice => notice.overlaps(part))
+    }
+  }
+
+  drag(tab, "Yellow magnet", 200, 600)
+  expect place_of(tab, "Yellow magnet") == (200, 600) and tab.count(css(".toast")) == 3
+}
+
 test "the face and its controls stay in view beside a long album" {
   set_time_limit(120s)
   tab = open_with_short_skit()
