@@ -90,6 +90,17 @@ pub fn Reel.seek(edit self, tick: Int) {
 pub fn Reel.cut(edit self, how: Cut) {
   require @skit.can_cut(how, @tick)
 
+  claim @tick == old @tick and identical(@scene, old @scene)
+  claim @tick == if how == :start_here { @skit.first_tick } else { @skit.ticks() }
+
+  // A cut changes none of the moments that it leaves.
+  claim every tick in @skit.first_tick..=@skit.ticks() {
+    identical(
+      scene_after(@skit.start, @skit.cues[..tick]),
+      scene_after(old @skit.start, (old @skit.cues)[..tick]),
+    )
+  }
+
   @skit.cut(how, @tick)
   @marks.truncate(@skit.ticks() / ticks_per_tenth + 1)
 }

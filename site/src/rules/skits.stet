@@ -86,14 +86,31 @@ pub type Cut = start_here | end_here
 // A cut has to take something off, and leave a tenth of a second. The slider's last step counts as
 // one, so that a skit can be cut at every stop between its ends.
 pub fn Skit.can_cut(self, how: Cut, tick: Int) -> Bool {
+  claim if result { @first_tick < tick < @ticks() }
+  claim if @first_tick + 6 <= tick <= @ticks() - 6 { result }
+  claim every tenth in 1..@tenths() {
+    if tick == @tick_at(tenth) { result }
+  }
+
   match how {
-    :start_here => @first_tick < tick <= max(@ticks() - ticks_per_tenth, @tick_at(@tenths() - 1))
+    :start_here =>
+      @first_tick < tick and (tick + ticks_per_tenth <= @ticks() or tick == @tick_at(@tenths() - 1))
     :end_here => @first_tick + ticks_per_tenth <= tick < @ticks()
   }
 }
 
 pub fn Skit.cut(edit self, how: Cut, tick: Int) {
   require @can_cut(how, tick)
+
+  claim identical(@start, old @start) and identical(@cues, (old @cues)[..@ticks()])
+  claim match how {
+    :start_here => @first_tick == tick and @ticks() == old @ticks()
+    :end_here => @first_tick == old @first_tick and @ticks() == tick
+  }
+
+  // A tenth of a second is left to play, or half of one from the slider's last step.
+  spec is_last_step = how == :start_here and tick == (old self).tick_at(old @tenths() - 1)
+  claim @ticks() - @first_tick >= if is_last_step { 3 } else { 6 }
 
   match how {
     :start_here => @first_tick = tick

@@ -79,6 +79,11 @@ test "a cut has to take something off, and leave a tenth of a second" {
   expect not idle_for(each(0..=6)).can_cut(each(Cut.all), each(0..=6))
 }
 
+test "only the slider's last step may leave less than six ticks, and not a pause just before it" {
+  skit = idle_for(597)
+  expect [591, 592, 593, 594, 595].filter(tick => skit.can_cut(:start_here, tick)) == [591, 594]
+}
+
 test "a skit of about 10 s can be cut at each stop but the slider's ends, and counts from there" {
   whole = idle_for(each(597..=602))
   for tenth in 0..=100 {
