@@ -244,7 +244,7 @@ test "a cut skit can be copied, paused or taken over before its first moment has
 
 test "no order of presses breaks a page that has a skit" {
   set_time_limit(5m)
-  open_at("/#{fall(:slick)}").run_random_steps(60)
+  open_at("/#{if each(false, true) { late_fall().0 } else { fall(:slick) }}").run_random_steps(60)
 }
 
 test "the line about a held pose moves nothing on the page, and covers none of the face" {
