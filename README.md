@@ -48,6 +48,9 @@ What's known is that the liquid uses plain arithmetic and square roots, which IE
 - A skit that has just been opened takes a few seconds to work through. Until then the slider may say "Finding that moment…", and Save skit waits. A still that's asked for during that search holds up the page until the moment is found.
 - A skit keeps time down to 4 frames a second, in recording and in playing. Otherwise the liquid slows down below 20.
 - An unsaved skit has no Undo either.
+- What Start here cuts off is never shown, but stays in the skit's code as a lead-in, since that's the only way for a link to have the very same liquid. So the link is no shorter, and on opening it the page keeps the face that it had, and says "Finding that moment…", until it has worked through the lead-in. For the busiest skit that took 0.2 s with 2 s cut off, and 1.5 s with 14.9 s cut off, or 5 s on a CPU slowed four times. What End here cuts off is gone.
+- The album shows each entry's words even while that skit plays.
+- Beside the picture, notices lie over the distance sliders for their few seconds, or over the album if that's been scrolled up to them.
 - Any change to how the liquid flows would change the skits that have been saved and sent. The test of rules/sample_skit.txt is there to notice that.
 
 ## The rules
@@ -74,8 +77,13 @@ What's known is that the liquid uses plain arithmetic and square roots, which IE
 
 **A skit plays back as it was performed.**
 - Proved: a skit's liquid, magnets and switch at any moment are the same whether it's being recorded, played or jumped to, and recording on changes no earlier moment. What's proved here about the drops, the spikes, the face and the magnets is proved for every scene, so it holds in a forged skit too.
-- Proved: no skit has more than 900 ticks, which is 15 seconds, and no skit's code has more than 16,000 characters.
-- Only tested: that a skit takes in what the player did, that its code reads back exactly, and that one that's cut short or altered is refused. So is all that the page does with a skit: showing the right moment at any frame rate, his eyes, the caption, taking over, and the album's last face.
+- Proved: no skit has more than 900 ticks, which is 15 seconds, even with its lead-in, and no skit's code has more than 16,000 characters.
+- Only tested: that a skit takes in what the player did, that its code reads back exactly, and that one that's cut short or altered is refused. So is all that the page does with a skit: showing the right moment at any frame rate, his eyes, the caption and its box, taking over, and the album's last face.
+
+**A cut takes off one end of a skit, and changes nothing else.**
+- Proved: the moment that's cut at stays the same, and becomes the first or the last. The other end stays where it was, and each moment that's left has the same liquid, magnets and switch as before.
+- Proved: a cut takes something off, and leaves at least a tenth of a second, or half of one from the slider's last step. It's allowed at every stop between the slider's ends, and at every moment that's a tenth or more from both.
+- Only tested: that a cut skit's code reads back, and all that the page does: when the buttons work, the slider and the length, that the lead-in never shows, and that the album and the caption are left alone.
 
 **The photo's foot has the caption, or his remark if that's blank.**
 - Proved: the one line that's written on a photo is those words in quotation marks, less any spaces around them.
