@@ -175,15 +175,20 @@ main > header p { margin: 0.35rem 0 0 }
   white-space: nowrap;
 }
 
-/* Toasts keep off the picture, and hang below the skit's buttons. In their usual corner they'd
-   cover the ones that save and copy. */
-.toasts { --toasts-inset: 13rem 1.25rem auto auto; max-width: 19rem }
+/* In their usual corner, toasts would cover the album. */
+.toasts { --toasts-inset: auto auto 1rem 1rem }
+
+/* Beside the picture they hang below the skit's buttons, if the window is tall enough. The newest
+   is lowest, so that the others don't slide under the pointer when it goes. */
+@media not ((max-width: 38rem) or (max-aspect-ratio: 1)) {
+  .toasts { --toasts-inset: min(13rem, 100svh - 11rem) 1.25rem auto auto; max-width: 19rem }
+  .toasts:popover-open { display: flex; flex-direction: column-reverse }
+}
 
 @media (max-width: 38rem), (max-aspect-ratio: 1) {
   main { grid-template: "title" "portrait" "controls" / minmax(0, 44rem); padding: 0.75rem }
   h1 { font-size: 1.4rem }
   .portrait { position: static; margin: 0; padding: 0.4rem 0.4rem 0; scroll-margin-top: 0.75rem }
-  .toasts { --toasts-inset: auto auto 1rem 1rem; max-width: revert-layer }
   .controls .transport { position: static; margin-top: -0.4rem; padding-top: 0; border: none }
 
   /* There's room for a long caption, so that the buttons under it stay put when it appears. */
