@@ -55,35 +55,37 @@ What's known is that the liquid uses plain arithmetic and square roots, which IE
 
 ## The rules
 
+The proofs are about what the rules work out. That the page gives the rules the right scene, and shows their answers, is only tested, except where a line below says more.
+
 **The liquid always adds up to 600 drops.**
-- Proved: there are always 600 drops, all on the stage, even in a pose that's read from a forged code. Each drop is in exactly one pool, and drops that trade seats stay the same drops. The four counts that the page is given add up to 600, and a brow's or the mustache's is the number of drops in its zone, apart from specks.
+- Proved: there are always 600 drops, all on the stage, even in a pose from a forged link. Each drop is in exactly one pool. The counts for the two brows, the mustache and what's astray add up to 600. A brow's or the mustache's count is the number of drops in its zone of the face, leaving out specks of under six drops.
 - Only tested: how the drops move, that none jumps, that they creep home, and that the page goes to rest only once they've lain still for 20 seconds. So are which drops share a pool, and where the zones' edges are.
 
 **Spikes rise only where the local field beats surface tension and gravity.**
-- Proved: every spike has a drop within 2 mm of its base, and a field of over 15 mT there. Spikes do rise at each such place in the strongest magnet's rings, once the field is over 15.01 mT. These claims have their own formulas for the field and for wetness, apart from the code's. The field is too weak wherever all four magnets are a quarter of the stage away. The shader is handed just those spikes, and the scene's own drops.
+- Proved: every spike has a drop within 2 mm of its base, and a field of over 15 mT there. A spike does rise at each wet place in the rings around the strongest magnet, once the field there is over 15.01 mT. The field is too weak wherever all four magnets are at least a quarter of the stage away. The code that draws the liquid is given just those spikes, and the scene's own drops.
 - Only tested: where the rings lie, the spikes' height and lean, and their pixels. A pool on the canvas bristles in a strong field, ripples just above the threshold, and lies flat just below it.
 
 **The face takes its expression from the pools' actual height and slant.** The code that measures them is given the drops, and nothing else. It rounds their places to a twelfth of a millimeter, as a saved pose does.
-- Proved, about the measuring: each brow, and each half of the mustache, is measured from the drops in its own zone. The rest of its pools only says whether it stands on end. A brow is missing exactly when its count is under 90.
-- Proved, about his mood: none of the fourteen shows without its cause. For instance, he's astonished only with both brows up, and shaven only with no mustache. Each does show in its plain case, such as worried when both brows slant up by 6°, though furious and scheming share theirs. He's never deadpan with a brow missing, or measured as 12 mm high or low, or as slanting by 12°. Swapping the sides doesn't change his mood.
-- Proved, about the look that's worked out for the painter: an eye widens exactly when its brow is up or gone, and narrows when it's down, and its lid tilts the brow's way. A corner of the mouth rises only with its own tip of the mustache, and always falls with it. When he's delighted a corner is up, and the other is no farther down, and when he's glum it's the reverse. Neither is up while he's furious, worried or weary, even as one look melts into the next. His jaw drops exactly when each brow is 10 mm up or gone.
-- Proved, about the painting: the pen is turned the way that a lid tilts, except in a blink or for less than a degree.
-- Only tested: the arithmetic of height and slant, at every angle, whether the brows meet, where he looks, and that the magnets can reach all fourteen moods. So is the way from a look to the canvas, where tests read back each lid's height and tilt, the pupils, and the mouth's corners and jaw.
+- Proved, about the measuring: each brow, and each half of the mustache, is measured from the drops in its own zone, and from how tall the pools are that reach into it. A brow is missing exactly when its count is under 90.
+- Proved, about his mood: none of the fourteen shows without its cause. For instance, he's astonished only with both brows up, and shaven only with no mustache. Each does show in its plain case, such as worried when both brows slant up by 6°. He's never deadpan with a brow missing, or measured as 12 mm high or low, or as slanting by 12°. Swapping the sides doesn't change his mood.
+- Proved, about the look that he settles into: an eye widens exactly when its brow is up or gone, and narrows when it's down, and its lid tilts the brow's way. A corner of the mouth rises only with its own tip of the mustache, and always falls with it. When he's delighted one corner is up, by at least as much as the other is down, and when he's glum it's the reverse. Neither corner is up while he's furious, worried or weary, even as one look melts into the next. His jaw drops exactly when each brow is 10 mm up or gone.
+- Proved, about the drawing: a lid is turned the way that it should tilt, except in a blink or for less than a degree.
+- Only tested: the arithmetic of height and slant, at every angle, whether the brows meet, where he looks, and that the magnets can reach all fourteen moods. So is that the moving face does settle into its look, and how that's drawn: tests read back each lid's height and tilt, the pupils, and the mouth's corners and jaw.
 - Checked at run time: a measured height or slant is within the range that the proofs cover.
 
 **A pose comes back as it was saved, and stays so until it's woken.** One that was saved when 30 drops made a brow has the same liquid, and is read by today's rules.
-- Proved: drops that are read back from a pose's code measure the same as those that were saved, in every count, height and slant, so they make the same mood.
-- Only tested: that a code does read back, with its magnets and caption, and that the page, the album and the photo's name show that mood. So is all of the holding: that nothing moves, what wakes it and what doesn't, and the line that says so.
+- Proved: if a pose is read back from the album or a whole link, it has the counts, heights and slants that it was saved with, and so the same mood.
+- Only tested: that it does read back, with its magnets and caption, and that the page, the album and the photo's name show that mood. So is all of the holding: that nothing moves, what wakes it and what doesn't, and the line that says so.
 
 **A skit plays back as it was performed.**
 - Proved: a skit's liquid, magnets and switch at any moment are the same whether it's being recorded, played or jumped to, and recording on changes no earlier moment. What's proved here about the drops, the spikes, the face and the magnets is proved for every scene, so it holds in a forged skit too.
-- Proved: no skit has more than 900 ticks, which is 15 seconds, even with its lead-in, and no skit's code has more than 16,000 characters.
-- Only tested: that a skit takes in what the player did, that its code reads back exactly, and that one that's cut short or altered is refused. So is all that the page does with a skit: showing the right moment at any frame rate, his eyes, the caption and its box, taking over, and the album's last face.
+- Proved: no skit is longer than 15 seconds, counting what Start here has cut off, and no skit's link has more than 16,000 characters after the #.
+- Only tested: that a skit takes in what the player did, that a link or the album gives back the very same skit, and that a link that's cut short or altered is refused. So is all that the page does with a skit: showing the right moment at any frame rate, his eyes, the caption and its box, taking over, and the album's last face.
 
 **A cut takes off one end of a skit, and changes nothing else.**
 - Proved: the moment that's cut at stays the same, and becomes the first or the last. The other end stays where it was, and each moment that's left has the same liquid, magnets and switch as before.
 - Proved: a cut takes something off, and leaves at least a tenth of a second, or half of one from the slider's last step. It's allowed at every stop between the slider's ends, and at every moment that's a tenth or more from both.
-- Only tested: that a cut skit's code reads back, and all that the page does: when the buttons work, the slider and the length, that the lead-in never shows, and that the album and the caption are left alone.
+- Only tested: that a link or the album gives back the cut skit, and all that the page does: when the buttons work, the slider and the length, that what's cut off never shows, and that the album and the caption are left alone.
 
 **The photo's foot has the caption, or his remark if that's blank.**
 - Proved: the one line that's written on a photo is those words in quotation marks, less any spaces around them.
@@ -93,7 +95,9 @@ What's known is that the liquid uses plain arithmetic and square roots, which IE
 - Proved: its spot and the middle of its horseshoe stay on the stage, whatever a drag, a trick or a link asks for.
 
 **A broken link costs nothing.**
-- Proved: an address that has no readable pose or skit asks for no change to the scene, the caption, the skit or a recording.
+- Proved: a link that can't be read doesn't wake the face, set the caption, or open a pose or a skit.
+- Only tested: the warning, which links can't be read, and that the face stays and a recording goes on. That a finished skit stays too has only been tried by hand.
+- Known to fail: a pose's link that's cut short within its caption may still be read. It then opens with part of the caption, and no warning (see REVIEWS.md).
 
 Nothing else is proved about the drawing or the photo, and nothing about the controls or the album. Page tests use the controls and read back the figures. They also decode the downloaded photo, and compare it with the page. No test judges how handsome he is.
 
