@@ -1,7 +1,8 @@
 import test_tabs { BrowserTab, css, wait }
 import ../helpers {
-  copied_code, cut_at, drag, held_line, is_liquid_at, line_under, mood, open_page, open_posed,
-  open_with_short_skit, open_with_skit, place_of, playing_line, recording_line, timer, words,
+  copied_code, cut_at, drag, held_line, is_liquid_at, line_under, mood, open_at, open_page,
+  open_posed, open_with_short_skit, open_with_skit, place_of, playing_line, recording_line, timer,
+  words,
 }
 import ../rules/stage { point }
 
@@ -146,6 +147,32 @@ test "after any change, the album is what the next visit will find, or it says t
   (shown, is_warned) = (captions(tab), tab.is_visible(unsaved_warning))
   tab.reload()
   expect is_warned == (captions(tab) != shown)
+}
+
+// A page whose pose is held, so that two saves differ only in their captions.
+fn open_held() -> BrowserTab { open_at("/#{old_pose}") }
+
+fn delete_as(tab: BrowserTab, caption: Str) { tab.press_in("Delete Bereft: {caption}", "enter") }
+
+test "a tab that was refused saves again once there's room, and keeps what another tab did" {
+  set_time_limit(120s)
+  (first, second) = (open_held(), open_held())
+  for caption in ["a", "b", "c", "d", "e", "f"] { save_as(first, caption) }
+
+  wait(3s)
+  first.set_storage_full(true)
+  save_as(first, "refused")
+  expect first.is_visible(unsaved_warning) and not first.is_visible("Pose saved.")
+  for caption in ["f", "e", "d"] { delete_as(second, caption) }
+
+  first.set_storage_full(false)
+  save_as(second, "from b")
+  save_as(first, "again")
+  expect first.is_visible("Pose saved.") and not first.is_visible(unsaved_warning)
+  all: List<Text> = ["again", "refused", "from b", "c", "b", "a"]
+  expect captions(first) == all and captions(second) == all
+  first.reload()
+  expect captions(first) == all
 }
 
 const old_pose: Str = embed "../rules/sample_pose.txt"
