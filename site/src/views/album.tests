@@ -1,3 +1,4 @@
+import random
 import test_tabs { BrowserTab, css, wait }
 import ../helpers {
   copied_code, cut_at, drag, held_line, is_liquid_at, line_under, mood, open_at, open_page,
@@ -173,6 +174,52 @@ test "a tab that was refused saves again once there's room, and keeps what anoth
   expect captions(first) == all and captions(second) == all
   first.reload()
   expect captions(first) == all
+}
+
+// Saves a new pose, saves one that the tab shows again, or deletes one. `wanted` has the captions
+// that were saved, and haven't been deleted since.
+fn act_at_random(tab: BrowserTab, edit dice: random.Rng, new_caption: Str, edit wanted: Set<Text>) {
+  shown = captions(tab)
+  caption: Text = shown.get(dice.below(2 * shown.size + 1)) else new_caption
+  if shown.has(caption) and dice.below(2) == 0 {
+    delete_as(tab, caption)
+    _ = wanted.swap_remove(caption)
+  } else {
+    save_as(tab, caption)
+    wanted.add(caption)
+  }
+}
+
+test "whatever two tabs do as the storage fills and empties, the last word on each pose stands" {
+  set_time_limit(5m)
+  tabs = [open_held(), open_held()]
+  var dice = random.new(each(1, 2, 3)), wanted = Set<Text>()
+  for round in 0..3 {
+    for step in 0..10 {
+      tab = tabs[dice.below(2)]
+      tab.set_storage_full(step >= 3)
+      act_at_random(tab, edit dice, "{round}.{step}", edit wanted)
+      if not tab.is_visible(unsaved_warning) { expect captions(tab) == stored_captions(tab) }
+      wait(1s)
+    }
+
+    for index, tab in tabs {
+      tab.set_storage_full(false)
+      save_as(tab, "Room {index}")
+      wanted.add("Room {index}")
+      expect not tab.is_visible(unsaved_warning) and captions(tab).first() == "Room {index}"
+    }
+
+    expect stored_captions(tabs[0]).sorted() == wanted.keys().sorted()
+    for tab in tabs { expect captions(tab) == stored_captions(tab) }
+  }
+}
+
+// What the next visit will find.
+fn stored_captions(tab: BrowserTab) -> List<Text> {
+  stored =
+    json.try_decode<Kept>(tab.stored(:local, "poses") else "\{}") else panic("it's unreadable")
+  stored.codes.map(code => (Pose.from_code(code) else panic("it isn't a pose")).caption)
 }
 
 const old_pose: Str = embed "../rules/sample_pose.txt"
