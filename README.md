@@ -4,6 +4,7 @@ Gerald's eyebrows and mustache are ferrofluid. Lead them around with four magnet
 
     stet run --watch    # serves the page
     stet test           # runs the tests, some of them in Chromium
+    stet test --scripts # also runs those in test/, which drive the built page with node
     stet prove          # proves the claims
     stet release        # writes the site to site/dist
 
@@ -17,7 +18,8 @@ It's written in Stet, whose pages are experimental. It has only been tried in Ch
 - A brow takes 90 drops, half of what it starts with, and with fewer it's missing. It takes 30 to make half a mustache, or a runaway pool for him to watch, and 30 on each side for the brows to meet.
 - His mouth follows his mustache, but he doesn't smile while he's furious, worried or weary. A corner that would have risen then stays at rest.
 - **Show me how** leads the magnets to nine of his fourteen moods. The rest are yours to find.
-- **Save pose** keeps the face and its caption in this browser. If the browser refuses, the album warns until a save works. **Photo** downloads it, and **Copy link** puts the whole pose in an address for a friend.
+- **Save pose** keeps the face and its caption in this browser. **Photo** downloads it, and **Copy link** puts the whole pose in an address for a friend.
+- If the browser refuses a save, the album shows it with a warning, and it goes in with the next change that there's room for. Meanwhile what other tabs save and delete still shows, and stands.
 - A pose that's restored, or opened from a link, holds still until you touch a magnet, a distance, the switch or a trick. A line under the face says so. You can caption, save, photograph and send it without waking it.
 - Where the controls stand beside the picture, notices keep off it and the words under it.
 
@@ -87,6 +89,10 @@ The proofs are about what the rules work out. That the page gives the rules the 
 - Proved: a cut takes something off, and leaves at least a tenth of a second, or half of one from the slider's last step. It's allowed at every stop between the slider's ends, and at every moment that's a tenth or more from both.
 - Only tested: that a link or the album gives back the cut skit, and all that the page does: when the buttons work, the slider and the length, that what's cut off never shows, and that the album and the caption are left alone.
 
+**What's saved is kept, or the page says that it isn't.**
+- Proved: saving or deleting adds or removes that one entry. When a tab takes in the stored album, what another tab saved is there, what it deleted is gone, and nothing else comes or goes, so a refused save still waits.
+- Only tested: the entries' order, that they reach the browser's storage, the warning, and two tabs taking turns as the storage fills and empties.
+
 **The photo's foot has the caption, or his remark if that's blank.**
 - Proved: the one line that's written on a photo is those words in quotation marks, less any spaces around them.
 - Only tested: that it's in the downloaded file, where it lies, and that other capitals give other pixels. No test reads the letters themselves from the pixels.
@@ -99,12 +105,12 @@ The proofs are about what the rules work out. That the page gives the rules the 
 - Only tested: the warning, which links can't be read, and that the face stays and a recording goes on. That a finished skit stays too has only been tried by hand.
 - Known to fail: a pose's link that's cut short within its caption may still be read. It then opens with part of the caption, and no warning (see REVIEWS.md).
 
-Nothing else is proved about the drawing or the photo, and nothing about the controls or the album. Page tests use the controls and read back the figures. They also decode the downloaded photo, and compare it with the page. No test judges how handsome he is.
+Nothing else is proved about the drawing or the photo, and nothing about the controls. Page tests use the controls and read back the figures. They also decode the downloaded photo, and compare it with the page. No test judges how handsome he is.
 
 The physics is a toy's. Magnets' strengths add, and never cancel. A millimeter of a magnet's distance from the skin counts for a third of one across the face. Gravity presses the liquid onto the face, so nothing drips. Spikes are placed in rings, out to 55 mm from each magnet, and don't emerge from the flow.
 
 ## The code
 
-In site/src, rules/ has the liquid, the field, the face and skits, with no page in them. paint/ draws on the 2D canvas, and shades the liquid in Wasm. play.stet has the scene's state, and views/ has the controls. png_reading.tests decodes the photo for its tests, since this copy of Stet has no PNG library.
+In site/src, rules/ has the liquid, the field, the face, skits and the album, with no page in them. paint/ draws on the 2D canvas, and shades the liquid in Wasm. play.stet has the scene's state, and views/ has the controls. png_reading.tests decodes the photo for its tests, since this copy of Stet has no PNG library.
 
 The page uses Stet's look, icons, toasts and gestures. It leaves out widgets/shortcuts, since its keys belong to the focused magnet, and extra/sortable, since the album is simply newest first. The skit's slider has one thumb, so it's the browser's own.

@@ -6,6 +6,7 @@ import storage
 import widgets/toasts
 import ../paint/portrait
 import ../play
+import ../rules/albums
 import ../rules/poses { Pose }
 import ../rules/reels { Reel }
 import ../rules/skit_codes { Captioned }
@@ -20,7 +21,24 @@ const skit_mark = '~'
 data Kept { codes: List<Text> = [] }
 Kept is Json
 
-live kept = storage.slot("poses", Kept {}, shows_notice: false)
+// A slot that has been refused a save stops hearing other tabs, so the one that reads never writes.
+live reader = storage.slot("poses", Kept {}, on.outside_change: take_in())
+live writer = storage.slot("poses", Kept {}, shows_notice: false)
+
+var album = albums.Album(@reader.value.codes)
+
+fn take_in() { @album.take_in(@reader.value.codes) }
+
+// This tab may not have heard of the latest write yet, even if that was its own.
+fn catch_up() {
+  @reader.read_again()
+  take_in()
+}
+
+fn store(codes: [Text]) {
+  @writer.set(Kept { codes })
+  catch_up()
+}
 
 pub fn save() {
   if put_at(0, play.pose().code()) { toasts.show("Pose saved.", kind: :success, duration: 2s) }
@@ -47,41 +65,43 @@ action save_reel(reel: Reel, caption: Text) {
   }
 }
 
-// One that's already in the album moves, and isn't added twice.
-fn put_at(place: Int, code: Text) -> Bool {
-  @kept.change(it => {
-    it.codes.retain(other => other != code)
-    it.codes.insert(min(place, it.codes.size), code)
-  })
-
-  if @kept.has_failed {
+fn put_at(place: Size, code: Text) -> Bool {
+  catch_up()
+  @album.put_at(place, code)
+  store(@album.codes)
+  if not @album.is_saved() {
     kind = if code.has(skit_mark) { "skit" } else { "pose" }
     toasts.show("This browser wouldn't save the {kind}.", kind: :error)
   }
 
-  not @kept.has_failed
+  @album.is_saved()
 }
 
 action delete(code: Text) {
   overlap if running
 
-  place = @kept.value.codes.find(code) else return
-  @kept.change(it => it.codes.retain(other => other != code))
+  catch_up()
+  place = @album.codes.find(code) else return
+  @album.delete(code)
+  store(@album.codes)
+
+  // A deletion takes no room, so it needn't wait for a save that does.
+  if not @album.is_saved() { store(@album.stored.filter(other => other != code)) }
   notice = if code.has(skit_mark) { "Skit deleted." } else { "Pose deleted." }
   if await toasts.show_with_button(notice, "Undo") { _ = put_at(place, code) }
 }
 
 pub view Album() {
   // A change that the browser refused still shows, and goes in with the next one that it takes.
-  if @kept.has_failed {
+  if not @album.is_saved() {
     <p class="unsaved" role="alert">
       "This browser hasn't saved the latest changes here. They'll go when the page does."
     </p>
   }
 
-  if @kept.value.codes.is_empty() { <p class="hint">"Poses that you save are kept here."</p> }
+  if @album.codes.is_empty() { <p class="hint">"Poses that you save are kept here."</p> }
   <ul class="album" aria-label="Saved poses and skits" tabindex="-1">
-    for code in @kept.value.codes { <Snapshot code={code}/> }
+    for code in @album.codes { <Snapshot code={code}/> }
   </ul>
 }
 

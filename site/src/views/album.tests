@@ -177,14 +177,15 @@ test "a tab that was refused saves again once there's room, and keeps what anoth
 }
 
 // Saves a new pose, saves one that the tab shows again, or deletes one. `wanted` has the captions
-// that were saved, and haven't been deleted since.
+// that were saved, and haven't been deleted since. A pose isn't saved again while its deletion is
+// waiting in the other tab, since only this fake storage refuses one (see test/full_storage.mjs).
 fn act_at_random(tab: BrowserTab, edit dice: random.Rng, new_caption: Str, edit wanted: Set<Text>) {
   shown = captions(tab)
   caption: Text = shown.get(dice.below(2 * shown.size + 1)) else new_caption
   if shown.has(caption) and dice.below(2) == 0 {
     delete_as(tab, caption)
     _ = wanted.swap_remove(caption)
-  } else {
+  } else if wanted.has(caption) or caption == new_caption {
     save_as(tab, caption)
     wanted.add(caption)
   }
@@ -205,9 +206,9 @@ test "whatever two tabs do as the storage fills and empties, the last word on ea
 
     for index, tab in tabs {
       tab.set_storage_full(false)
-      save_as(tab, "Room {index}")
-      wanted.add("Room {index}")
-      expect not tab.is_visible(unsaved_warning) and captions(tab).first() == "Room {index}"
+      save_as(tab, "Room {round}.{index}")
+      wanted.add("Room {round}.{index}")
+      expect not tab.is_visible(unsaved_warning) and captions(tab).first() == "Room {round}.{index}"
     }
 
     expect stored_captions(tabs[0]).sorted() == wanted.keys().sorted()
@@ -220,6 +221,18 @@ fn stored_captions(tab: BrowserTab) -> List<Text> {
   stored =
     json.try_decode<Kept>(tab.stored(:local, "poses") else "\{}") else panic("it's unreadable")
   stored.codes.map(code => (Pose.from_code(code) else panic("it isn't a pose")).caption)
+}
+
+test "a save keeps what the tab hadn't heard of, and sets aside an album that can't be read" {
+  tab = open_held()
+  tab.store(:local, "poses", json.encode(Kept { codes: [old_pose] }), is_heard: false)
+  save_as(tab, "One")
+  expect stored_captions(tab) == ["One", "Où sont-ils?"]
+
+  tab.store(:local, "poses", "torn")
+  tab.reload()
+  save_as(tab, "Two")
+  expect stored_captions(tab) == ["Two"] and tab.stored(:local, "poses.unread") == "torn"
 }
 
 const old_pose: Str = embed "../rules/sample_pose.txt"
