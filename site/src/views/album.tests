@@ -1,5 +1,5 @@
 import random
-import test_tabs { BrowserTab, css, wait }
+import test_tabs { BrowserTab, TestColor, css, open_blank_tab, wait }
 import ../helpers {
   copied_code, cut_at, drag, held_line, is_liquid_at, line_under, mood, open_at, open_page,
   open_posed, open_with_short_skit, open_with_skit, place_of, playing_line, recording_line, timer,
@@ -294,6 +294,47 @@ test "a skit is saved with its last face and the caption in the box, whatever is
   expect captions(tab) == ["Well?"] and words(tab) == "Well?"
   tab.type("Caption", "")
   expect (copied_code(tab, button: "Copy skit link"), copied_code(tab)) == (skit, last)
+}
+
+// The code of a 15 s skit with the caption "Gone.", in which he loses his brows after 10 s, and of
+// its last moment.
+fn late_loss() -> (Text, Text) {
+  tab = open_page()
+  tab.set_frame_rate(5)
+  tab.click("Record")
+  wait(10s)
+  tab.click("Bereft")
+  wait(5500ms)
+  tab.type("Caption", "Gone.")
+  codes = (copied_code(tab, button: "Copy skit link"), copied_code(tab))
+  tab.close()
+  codes
+}
+
+fn is_liquid_in_album_at(tab: BrowserTab, x: F64, y: F64) -> Bool {
+  thumbnail = css(".album canvas")
+  scale = tab.bounding_box(thumbnail).width / 800.0
+  tab.color_at(thumbnail, x * scale, y * scale) is TestColor { r: 0..=59, a: 255, .. }
+}
+
+test "a friend's skit is kept though the tab is closed straight after Save skit" {
+  set_time_limit(5m)
+  (skit, last) = late_loss()
+  friend = open_blank_tab(browser: "friend")
+  friend.visit("/#{skit}")
+  friend.click("Save skit")
+  friend.hide()
+  friend.close()
+
+  tab = open_at("/", browser: "friend")
+  expect captions(tab) == ["Gone."] and tab.texts(css(".album .length")) == ["Skit, 15 s"]
+  wait(1s)
+  expect is_liquid_in_album_at(tab, 100, 215) and not is_liquid_in_album_at(tab, 300, 305)
+
+  tab.set_frame_rate(5)
+  tab.click("Play skit of 15 s, Bereft: Gone.")
+  wait(16500ms)
+  expect line_under(tab) == held_line and copied_code(tab) == last
 }
 
 test "a cut skit is saved beside the whole one, which stays as it was" {
