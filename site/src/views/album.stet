@@ -40,11 +40,16 @@ fn store(codes: [Text]) {
   catch_up()
 }
 
+// The tab may close at any moment, so a save is stored before its press is over.
 pub fn save() {
+  claim store called
+
   if put_at(0, play.pose().code()) { toasts.show("Pose saved.", kind: :success, duration: 2s) }
 }
 
 pub fn save_skit() {
+  claim if old play.reel is not none { store called }
+
   if play.reel is some(reel) { save_reel(reel, play.caption) }
 }
 
