@@ -31,7 +31,8 @@ It's written in Stet, whose pages are experimental. It has only been tried in Ch
 - Those two work only while a moment of the skit is held, and not while it's still being found. Each is disabled where it would cut nothing, or leave less than a tenth of a second. The slider's last step counts as a tenth, though rounding can make it as short as half of one.
 - The caption is the punchline: while a skit plays he makes his own remarks, and the caption shows once it's paused or over. Meanwhile the Caption box hides its words too, unless it has the focus.
 - **Save pose**, **Photo** and **Copy link** keep the present moment, and interrupt nothing.
-- **Save skit** puts it in the album, and **Copy skit link** in an address with at most 16,000 characters after the #. Both take the caption that's in the box. A skit that's opened shows its first moment for a second, and then plays. A link that's cut short, unreadable or over 15 seconds gets a warning, and changes nothing.
+- **Save skit** puts it in the album at once, and **Copy skit link** in an address with at most 16,000 characters after the #. Both take the caption that's in the box. A skit that's opened shows its first moment for a second, and then plays. A link that's cut short, unreadable or over 15 seconds gets a warning, and changes nothing.
+- A skit's picture in the album is its last face. If that hasn't been worked out yet, the picture is blank for a few seconds, in this visit or the next, and a skit with no caption has “…” under it meanwhile.
 
 ### In another make of browser
 
@@ -47,7 +48,7 @@ What's known is that the liquid uses plain arithmetic and square roots, which IE
 - His eyes follow only a magnet that a pointer holds, and not one that the keys move.
 - A skit takes in the magnets 60 times a second. If three or four keep moving at once, that can fall to 30, so that the link fits. Blinks aren't recorded.
 - A skit's length is shown to the nearest tenth, and the slider's last stop is its very end.
-- A skit that has just been opened takes a few seconds to work through. Until then the slider may say "Finding that moment…", and Save skit waits. A still that's asked for during that search holds up the page until the moment is found.
+- A skit that has just been opened takes a few seconds to work through. Until then the slider may say "Finding that moment…". A still that's asked for during that search holds up the page until the moment is found.
 - A skit keeps time down to 4 frames a second, in recording and in playing. Otherwise the liquid slows down below 20.
 - An unsaved skit has no Undo either.
 - What Start here cuts off is never shown, but stays in the skit's code as a lead-in, since that's the only way for a link to have the very same liquid. So the link is no shorter, and on opening it the page keeps the face that it had, and says "Finding that moment…", until it has worked through the lead-in. For the busiest skit that took 0.2 s with 2 s cut off, and 1.5 s with 14.9 s cut off, or 5 s on a CPU slowed four times. What End here cuts off is gone.
@@ -90,8 +91,9 @@ The proofs are about what the rules work out. That the page gives the rules the 
 - Only tested: that a link or the album gives back the cut skit, and all that the page does: when the buttons work, the slider and the length, that what's cut off never shows, and that the album and the caption are left alone.
 
 **What's saved is kept, or the page says that it isn't.**
+- Proved: Save pose and Save skit try to write the album before the press is over, with nothing to wait for.
 - Proved: saving or deleting adds or removes that one entry. When a tab takes in the stored album, what another tab saved is there, what it deleted is gone, and nothing else comes or goes, so a refused save still waits.
-- Only tested: the entries' order, that they reach the browser's storage, the warning, and two tabs taking turns as the storage fills and empties.
+- Only tested: the entries' order, that they reach the browser's storage, the warning, a skit's last face joining it later, and two tabs taking turns as the storage fills and empties.
 
 **The photo's foot has the caption, or his remark if that's blank.**
 - Proved: the one line that's written on a photo is those words in quotation marks, less any spaces around them.

@@ -152,6 +152,7 @@ main > header p { margin: 0.35rem 0 0 }
 .album li { position: relative; padding: 3px; background: var(--paper); box-shadow: 0 1px 3px #0004 }
 .album .plain, .album canvas { display: block; width: 100% }
 .album canvas { height: auto }
+.album .undeveloped { aspect-ratio: 1; background: #d9d2c4 }
 .album .delete { position: absolute; top: -0.4rem; right: -0.4rem; border-radius: 50%; scale: 0.85 }
 
 .album .length {

@@ -3,11 +3,7 @@
 
 // `codes` and `stored` are newest first. `touched` has those that this tab has saved or deleted
 // since the two last agreed.
-pub type Album {
-  pub readonly codes: List<Text>,
-  pub readonly stored: List<Text>,
-  touched: List<Text> = [],
-}
+pub type Album { pub readonly codes: List<Text>, stored: List<Text>, touched: List<Text> = [] }
   claim every code: Text { @touched.has(code) or @codes.has(code) == @stored.has(code) }
 
 pub fn Album.new(stored: [Text]) -> Album { Album { codes: stored, stored } }
@@ -41,8 +37,6 @@ pub fn Album.take_in(edit self, newer: [Text]) {
     is_news = newer.has(code) != old @stored.has(code)
     @codes.has(code) == if is_news { newer.has(code) } else { old @codes.has(code) }
   }
-
-  claim @stored == newer
 
   touched = @touched.filter(code => newer.has(code) == @stored.has(code))
   var merged = newer.filter(code => not touched.has(code))

@@ -6,6 +6,7 @@ import storage
 import widgets/toasts
 import ../paint/portrait
 import ../play
+import ../rules/album_entries { code_in, codes_in, entry_for, faces_in, is_skit }
 import ../rules/albums
 import ../rules/poses { Pose }
 import ../rules/reels { Reel }
@@ -14,10 +15,7 @@ import ../rules/skits { in_seconds }
 
 const thumbnail_pixels = 180
 
-// The codes, newest first. A skit's comes after this mark, and before that is its last moment as a
-// pose, since the album can't play every skit through to draw it.
-const skit_mark = '~'
-
+// The album's entries, newest first.
 data Kept { codes: List<Text> = [] }
 Kept is Json
 
@@ -25,9 +23,13 @@ Kept is Json
 live reader = storage.slot("poses", Kept {}, on.outside_change: take_in())
 live writer = storage.slot("poses", Kept {}, shows_notice: false)
 
-var album = albums.Album(@reader.value.codes)
+var album = albums.Album(codes_in(@reader.value.codes))
+var last_faces = faces_in(@reader.value.codes)
 
-fn take_in() { @album.take_in(@reader.value.codes) }
+fn take_in() {
+  @album.take_in(codes_in(@reader.value.codes))
+  for code, face in faces_in(@reader.value.codes) { @last_faces[code] = face }
+}
 
 // This tab may not have heard of the latest write yet, even if that was its own.
 fn catch_up() {
@@ -35,9 +37,13 @@ fn catch_up() {
   take_in()
 }
 
-fn store(codes: [Text]) {
-  @writer.set(Kept { codes })
+fn store(entries: [Text]) {
+  @writer.set(Kept { codes: entries })
   catch_up()
+}
+
+fn store_album() {
+  store(@album.codes.map(code => entry_for(code, @last_faces)))
 }
 
 // The tab may close at any moment, so a save is stored before its press is over.
@@ -50,32 +56,55 @@ pub fn save() {
 pub fn save_skit() {
   claim if old play.reel is not none { store called }
 
-  if play.reel is some(reel) { save_reel(reel, play.caption) }
+  reel = play.reel else return
+  code = Captioned { skit: reel.skit, caption: play.caption }.code()
+  if reel.is_marked() { @last_faces[code] = last_face_of(reel, play.caption) }
+  if put_at(0, code) { toasts.show("Skit saved.", kind: :success, duration: 2s) }
 }
 
-// A skit that has just been opened may not have a last moment yet.
-action save_reel(reel: Reel, caption: Text) {
-  queue if running
+fn last_face_of(take reel: Reel, caption: Text) -> Text {
+  require reel.is_marked()
 
-  var ending = copy reel
-  while not ending.is_marked() {
+  reel.seek(reel.skit.ticks())
+  Pose { scene: reel.scene, caption }.code()
+}
+
+// The oldest skit whose last face isn't known, so that a new save doesn't interrupt the work on it.
+live faceless = @album.codes.last_where(code => {
+  is_skit(code) and not @last_faces.has(code) and Captioned.from_code(code) is not none
+})
+
+task find_last_face {
+  restart on @faceless
+
+  code = @faceless else return
+  saved = Captioned.from_code(code) else return
+  var reel = Reel(saved.skit)
+  while not reel.is_marked() {
+    // Two marks take about as long as a frame.
     await sleep(1ms)
-    ending.mark_ahead()
+    for _ in 0..2 { reel.mark_ahead() }
   }
 
-  ending.seek(ending.skit.ticks())
-  last = Pose { scene: ending.scene, caption }
-  if put_at(0, "{last.code()}{skit_mark}{Captioned { skit: ending.skit, caption }.code()}") {
-    toasts.show("Skit saved.", kind: :success, duration: 2s)
-  }
+  @last_faces[code] = last_face_of(reel, saved.caption)
+  store_last_faces()
+}
+
+// Two tabs that write at the same instant can lose a save, so only the one that's in use writes.
+action store_last_faces() {
+  skip if running
+
+  if not document.has_focus() { await Window.wait_for(["focus"]) }
+  catch_up()
+  store_album()
 }
 
 fn put_at(place: Size, code: Text) -> Bool {
   catch_up()
   @album.put_at(place, code)
-  store(@album.codes)
+  store_album()
   if not @album.is_saved() {
-    kind = if code.has(skit_mark) { "skit" } else { "pose" }
+    kind = if is_skit(code) { "skit" } else { "pose" }
     toasts.show("This browser wouldn't save the {kind}.", kind: :error)
   }
 
@@ -88,11 +117,14 @@ action delete(code: Text) {
   catch_up()
   place = @album.codes.find(code) else return
   @album.delete(code)
-  store(@album.codes)
+  store_album()
 
   // A deletion takes no room, so it needn't wait for a save that does.
-  if not @album.is_saved() { store(@album.stored.filter(other => other != code)) }
-  notice = if code.has(skit_mark) { "Skit deleted." } else { "Pose deleted." }
+  if not @album.is_saved() {
+    store(@reader.value.codes.filter(entry => code_in(entry) != code))
+  }
+
+  notice = if is_skit(code) { "Skit deleted." } else { "Pose deleted." }
   if await toasts.show_with_button(notice, "Undo") { _ = put_at(place, code) }
 }
 
@@ -106,42 +138,57 @@ pub view Album() {
 
   if @album.codes.is_empty() { <p class="hint">"Poses that you save are kept here."</p> }
   <ul class="album" aria-label="Saved poses and skits" tabindex="-1">
-    for code in @album.codes { <Snapshot code={code}/> }
+    for code in @album.codes {
+      <Snapshot code={code} last_face={@last_faces.get(code)}/>
+    }
   </ul>
 }
 
-// `pose` is the face to show for it.
-data Entry { pose: Pose, skit: Captioned? }
+// `pose` is the face to show for it, which a skit lacks until that has been worked out.
+data Entry { pose: Pose?, skit: Captioned? }
 
-fn Entry.from_code(code: Str) -> Entry? {
-  (pose_code, rest) = code.cut(skit_mark)
-  pose = try Pose.from_code(pose_code)
-  skit_code = rest else return Entry { pose, skit: none }
-  Entry { pose, skit: try Captioned.from_code(skit_code) }
+fn Entry.of(code: Str, last_face: Str?) -> Entry? {
+  if not is_skit(code) { return Entry { pose: try Pose.from_code(code), skit: none } }
+  Entry { pose: Pose.from_code(last_face else ""), skit: try Captioned.from_code(code) }
+}
+
+// His own remark depends on his face, so that has to wait for it.
+fn Entry.words(self) -> Text {
+  if @pose is some(pose) { return pose.words() }
+  if @skit is some(skit) and not skit.caption.is_blank() { skit.caption.trim() } else { "…" }
 }
 
 fn choose(entry: Entry) {
-  if entry.skit is some(skit) { play.open(skit) } else { play.restore(entry.pose) }
+  if entry.skit is some(skit) {
+    play.open(skit)
+  } else if entry.pose is some(pose) {
+    play.restore(pose)
+  }
+
   Window.scroll_into_view("portrait")
 }
 
-view Snapshot(code: Str) {
-  live saved = Entry.from_code(code)
+view Snapshot(code: Str, last_face: Str?) {
+  live saved = Entry.of(code, last_face)
 
   if @saved is some(entry) {
-    pose = entry.pose
     length = entry.skit.map(it => in_seconds(it.skit.tenths()))
-    title = "{pose.mood().label}: {pose.words()}"
+    words = entry.words()
+    title = if entry.pose is some(pose) { "{pose.mood().label}: {words}" } else { words }
     name = if length is some(seconds) { "skit of {seconds}, {title}" } else { title }
     verb = if entry.skit is none { "Restore" } else { "Play" }
     <li>
       <button class="plain" aria-label="{verb} {name}" on.click={choose(entry)}>
-        <canvas
-          aria-hidden="true"
-          on.mount={portrait.paint_still(element, pose.scene, thumbnail_pixels)}
-        ></canvas>
+        if entry.pose is some(pose) {
+          <canvas
+            aria-hidden="true"
+            on.mount={portrait.paint_still(element, pose.scene, thumbnail_pixels)}
+          ></canvas>
+        } else {
+          <canvas class="undeveloped" aria-hidden="true"></canvas>
+        }
         if length is some(seconds) { <span class="length">"Skit, {seconds}"</span> }
-        <small>{pose.words()}</small>
+        <small>{words}</small>
       </button>
       <button class="icon small delete" aria-label="Delete {name}" on.click={delete(code)}>
         <Icon name={icons.x}/>

@@ -2,8 +2,8 @@ import random
 import test_tabs { BrowserTab, TestColor, css, open_blank_tab, wait }
 import ../helpers {
   copied_code, cut_at, drag, held_line, is_liquid_at, line_under, mood, open_at, open_page,
-  open_posed, open_with_short_skit, open_with_skit, place_of, playing_line, recording_line, timer,
-  words,
+  open_posed, open_with_short_skit, open_with_skit, place_of, playing_line, recording_line, slider,
+  timer, words,
 }
 import ../rules/stage { point }
 
@@ -218,9 +218,7 @@ test "whatever two tabs do as the storage fills and empties, the last word on ea
 
 // What the next visit will find.
 fn stored_captions(tab: BrowserTab) -> List<Text> {
-  stored =
-    json.try_decode<Kept>(tab.stored(:local, "poses") else "\{}") else panic("it's unreadable")
-  stored.codes.map(code => (Pose.from_code(code) else panic("it isn't a pose")).caption)
+  stored_entries(tab).map(code => (Pose.from_code(code) else panic("it isn't a pose")).caption)
 }
 
 test "a save keeps what the tab hadn't heard of, and sets aside an album that can't be read" {
@@ -335,6 +333,88 @@ test "a friend's skit is kept though the tab is closed straight after Save skit"
   tab.click("Play skit of 15 s, Bereft: Gone.")
   wait(16500ms)
   expect line_under(tab) == held_line and copied_code(tab) == last
+}
+
+// The code of a real skit of 3 s, and its entry as an album had it before skits were stored bare.
+const old_entry: Str = embed "../rules/sample_skit.txt"
+const old_skit: Str = old_entry.cut('~').1 else ""
+
+// A page on which that skit has just been opened, so that its end hasn't been worked out.
+fn open_unwatched() -> BrowserTab {
+  tab = open_blank_tab()
+  tab.set_frame_rate(10)
+  tab.visit("/#{old_skit}")
+  tab
+}
+
+fn stored_entries(tab: BrowserTab) -> List<Text> {
+  json.try_decode<Kept>(tab.stored(:local, "poses") else "\{}")?.codes else panic("it's unreadable")
+}
+
+test "a skit is stored at once and only once, and its last face joins it in its place" {
+  set_time_limit(120s)
+  tab = open_unwatched()
+  for _ in 0..2 { tab.click("Save skit") }
+
+  expect stored_entries(tab) == [old_skit] and tab.is_visible("Skit saved.")
+  tab.click("Save pose")
+  tab.focus(css(".album li:last-child .plain"))
+  wait(200ms)
+  expect stored_entries(tab)[1..] == [old_entry]
+  expect tab.is_focused(css(".album li:last-child .plain"))
+
+  wait(4s)
+  tab.click("Save skit")
+  expect stored_entries(tab) is [first, _] and first == old_entry
+
+  // Here the album knows its last face, and the skit on the stage doesn't.
+  tab.reload()
+  tab.click("Save skit")
+  expect stored_entries(tab) is [again, _] and again == old_entry
+}
+
+test "a skit that's deleted before its face is found stays deleted, unless that's undone" {
+  set_time_limit(120s)
+  tab = open_unwatched()
+  tab.click("Save skit")
+  expect tab.count(css(".album .undeveloped")) == 1
+  if each(false, true) {
+    tab.store(:local, "poses", json.encode(Kept {}), is_heard: false)
+    wait(1s)
+    expect stored_entries(tab).is_empty() and captions(tab).is_empty()
+  } else {
+    tab.press_in(css(".album .delete"), "enter")
+    wait(1s)
+    expect stored_entries(tab).is_empty() and captions(tab).is_empty()
+    tab.click("Undo")
+    wait(200ms)
+    expect stored_entries(tab) == [old_entry]
+  }
+}
+
+test "a skit that's cut and saved just before a reload gets its face and his remark" {
+  set_time_limit(120s)
+  tab = open_unwatched()
+  tab.type("Caption", "")
+  tab.type(slider, "0.5")
+  wait(10ms)
+  tab.click("Start here")
+  tab.click("Save skit")
+  expect captions(tab) == ["…"]
+  tab.reload()
+  expect tab.texts(css(".album .length")) == ["Skit, 2.5 s"]
+  wait(200ms)
+  last = Pose.from_code(old_entry.cut('~').0) else panic("it's unreadable")
+  expect tab.is_visible("Play skit of 2.5 s, {last.mood().label}: {last.mood().remark}")
+}
+
+test "a face that there's no room to store still shows, and a broken skit doesn't hold it up" {
+  tab = open_held()
+  tab.store(:local, "poses", json.encode(Kept { codes: [old_skit, "skit.torn"] }))
+  tab.set_storage_full(true)
+  wait(200ms)
+  expect captions(tab).size == 1 and tab.count(css(".album .undeveloped")) == 0
+  expect stored_entries(tab) == [old_skit, "skit.torn"] and not tab.is_visible(unsaved_warning)
 }
 
 test "a cut skit is saved beside the whole one, which stays as it was" {
