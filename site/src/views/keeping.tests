@@ -1,5 +1,6 @@
+import random
 import test_tabs { BrowserTab, wait }
-import ../helpers { held_line, line_under, open_at, words }
+import ../helpers { copied_code, held_line, line_under, open_at, playing_line, words }
 import ../rules/skit_codes { Captioned }
 import ../rules/skits { idle_for }
 
@@ -26,4 +27,56 @@ test "Ctrl+Z while a skit plays takes back only the last edit, which Redo brings
   expect line_under(tab) == held_line and words(tab) == "mine" and tab.value("Caption") == "mine"
   tab.press("ctrl+shift+z")
   expect words(tab) == "mine too" and tab.value("Caption") == "mine too"
+}
+
+type Edit =
+  | typing
+  | erasing
+  | pasting
+  | undoing
+  | redoing
+  | clicking
+  | tabbing_in
+  | leaving
+  | switching_tabs
+
+fn make(tab: BrowserTab, step: Edit) {
+  match step {
+    :typing => tab.press_in("Caption", "x")
+    :erasing => tab.press_in("Caption", "backspace")
+    :pasting => tab.paste("Caption", "!?")
+    :undoing => tab.press("ctrl+z")
+    :redoing => tab.press("ctrl+shift+z")
+    :clicking => tab.click("Caption")
+    :tabbing_in => tab.press_in("Save pose", "shift+tab")
+    :leaving => tab.focus("Photo")
+    :switching_tabs => {
+      tab.hide()
+      tab.show()
+    }
+  }
+}
+
+// The caption after each run of edits, as a skit's link has it.
+fn captions_after(runs: [List<Edit>], is_playing: Bool) -> List<Text> {
+  tab = open_with_edit()
+  if is_playing { tab.click("Play") } else { tab.focus("Play") }
+  var captions = List<Text>()
+  for run in runs {
+    for step in run { make(tab, step) }
+
+    code = copied_code(tab, button: "Copy skit link")
+    captions.push((Captioned.from_code(code) else panic("it's unreadable")).caption)
+  }
+
+  expect line_under(tab) == if is_playing { playing_line } else { held_line }
+  tab.close()
+  captions
+}
+
+test "any edits do the same to the caption while a skit plays as while it's paused" {
+  set_time_limit(5m)
+  var dice = random.new(each(1, 2, 3))
+  runs = List.filled_by(12, _ => List.filled_by(3, _ => Edit.all[dice.below(Edit.all.size)]))
+  expect captions_after(runs, true) == captions_after(runs, false)
 }
