@@ -29,7 +29,7 @@ It's written in Stet, whose pages are experimental. It has only been tried in Ch
 - **Play** runs it once and holds its last moment. **Pause** holds the present one, and the slider any tenth of a second. Play goes on from a held moment, and otherwise starts again. Whatever wakes a pose takes over from a skit, and doesn't change it.
 - **Start here** cuts off all that comes before the held moment, and **End here** all that comes after it. That moment stays held, the slider and the length count from the new start, and the focus goes to Play. What's left plays just as it did. A cut has no Undo, and changes neither the caption nor the album.
 - Those two work only while a moment of the skit is held, and not while it's still being found. Each is disabled where it would cut nothing, or leave less than a tenth of a second. The slider's last step counts as a tenth, though rounding can make it as short as half of one.
-- The caption is the punchline: while a skit plays he makes his own remarks, and the caption shows once it's paused or over. Meanwhile the Caption box hides its words too, unless it has the focus.
+- The caption is the punchline: while a skit plays he makes his own remarks, and the caption shows once it's paused or over. Meanwhile the Caption box hides its words too, unless it has the focus. Typing, undo and redo work there just as they do when it's paused.
 - **Save pose**, **Photo** and **Copy link** keep the present moment, and interrupt nothing.
 - **Save skit** puts it in the album at once, and **Copy skit link** in an address with at most 16,000 characters after the #. Both take the caption that's in the box. A skit that's opened shows its first moment for a second, and then plays. A link that's cut short, unreadable or over 15 seconds gets a warning, and changes nothing.
 - A skit's picture in the album is its last face. If that hasn't been worked out yet, the picture is blank for a few seconds, in this visit or the next, and a skit with no caption has “…” under it meanwhile.
@@ -52,7 +52,7 @@ What's known is that the liquid uses plain arithmetic and square roots, which IE
 - A skit keeps time down to 4 frames a second, in recording and in playing. Otherwise the liquid slows down below 20.
 - An unsaved skit has no Undo either.
 - What Start here cuts off is never shown, but stays in the skit's code as a lead-in, since that's the only way for a link to have the very same liquid. So the link is no shorter, and on opening it the page keeps the face that it had, and says "Finding that moment…", until it has worked through the lead-in. For the busiest skit that took 0.2 s with 2 s cut off, and 1.5 s with 14.9 s cut off, or 5 s on a CPU slowed four times. What End here cuts off is gone.
-- The album shows each entry's words even while that skit plays.
+- The album shows each entry's words even while that skit plays. The Caption box hides them only from sight, so a screen reader can read them there too.
 - Beside the picture, notices lie over the distance sliders for their few seconds, or over the album if that's been scrolled up to them.
 - Any change to how the liquid flows would change the skits that have been saved and sent. The test of rules/sample_skit.txt is there to notice that.
 

@@ -135,6 +135,12 @@ main > header p { margin: 0.35rem 0 0 }
 .census dd { margin: 0; white-space: nowrap; font-variant-numeric: tabular-nums }
 .census dt + dd { font-size: 1.15rem; font-weight: 600; line-height: 1.2 }
 
+/* The dots are for a high-contrast theme, which overrules the color. */
+.caption { position: relative; display: grid; align-items: center }
+.caption span { display: none; position: absolute; inset-inline: 0.7rem; opacity: 0.7; pointer-events: none }
+.caption.secret input:not(:focus) { color: transparent; -webkit-text-security: disc }
+.caption.secret input:not(:focus) + span { display: block }
+
 .ways { display: flex; flex-wrap: wrap; gap: 0.4rem }
 .ways button { flex: 1 0 auto }
 

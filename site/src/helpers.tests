@@ -88,6 +88,9 @@ pub fn gaps(tab: BrowserTab) -> List<Text> { tab.texts(css(".distances small")) 
 
 pub fn words(tab: BrowserTab) -> Text { tab.texts(css("figcaption q")).join("") }
 
+// This goes by the note that stands in for the words. test/hidden_caption.mjs looks at the pixels.
+pub fn hides_caption(tab: BrowserTab) -> Bool { tab.is_visible("Hidden while the skit plays") }
+
 pub fn line_under(tab: BrowserTab) -> Text { tab.texts(css("figcaption small")).join("") }
 
 pub fn timer(tab: BrowserTab) -> Text { tab.texts(css("[role=timer]")).join("") }

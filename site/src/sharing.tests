@@ -1,8 +1,8 @@
 import test_tabs { BrowserTab, TestColor, css, open_blank_tab, wait }
 import ./helpers {
-  color_at, copied_code, counts, cut_at, drag, gaps, held_line, is_liquid_at, line_under, mood,
-  open_at, open_page, open_with_skit, pixels_per_unit, place_of, playing_line, recording_line,
-  slider, timer, words,
+  color_at, copied_code, counts, cut_at, drag, gaps, held_line, hides_caption, is_liquid_at,
+  line_under, mood, open_at, open_page, open_with_skit, pixels_per_unit, place_of, playing_line,
+  recording_line, slider, timer, words,
 }
 import ./png_reading { Image }
 import ./rules/skit_codes { Captioned, forged }
@@ -106,13 +106,14 @@ test "a friend gets the cut skit, can't read its caption until it's over, and ca
   friend.visit("/#{skit}")
   expect timer(friend) == "0.0 / 4 s" and mood(friend) == "Deadpan"
   for _ in 0..25 {
-    expect not friend.screen().contains("Mine.") and friend.value("Caption") == ""
+    expect not friend.has_text(css("body"), "Mine.") and hides_caption(friend)
     wait(200ms)
   }
 
   wait(100ms)
   expect timer(friend) == "4.0 / 4 s" and mood(friend) == "Bereft" and words(friend) == "Mine."
-  expect friend.screen().contains("Mine.") and friend.value("Caption") == "Mine."
+  expect friend.has_text(css("body"), "Mine.") and friend.value("Caption") == "Mine."
+  expect not hides_caption(friend)
 
   friend.type("Caption", "")
   expect copied_code(friend) == last

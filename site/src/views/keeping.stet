@@ -1,5 +1,4 @@
 // The ways to keep a pose or a skit.
-import browser
 import icons { Icon }
 import ../play
 import ../rules/poses { longest_caption }
@@ -29,31 +28,17 @@ pub view Keeping() {
   </section>
 }
 
-// The caption is a skit's punchline, so the box mustn't give it away.
+// The caption is a skit's punchline, so the box mustn't give it away. Only the style sheet hides
+// it, since changing what's in the box would upset the browser's caret and its undo steps.
 view CaptionBox() {
-  var has_focus = false
-
-  live is_hiding = play.is_playing and not @has_focus and not play.caption.is_empty()
-
-  // Tab selects what's in a box, and will have found it empty. A click uncovers the words earlier,
-  // so that it places the caret as usual.
-  fn uncover(box: HTMLInputElement) {
-    if @is_hiding {
-      box.value = play.caption
-      box.select()
-    }
-
-    @has_focus = true
-  }
-
-  <input
-    aria-label="Caption"
-    placeholder={if @is_hiding { "Hidden while the skit plays" } else { "Put words in his mouth" }}
-    maxlength={longest_caption}
-    value={if @is_hiding { "" } else { play.caption }}
-    on.input={play.set_caption(value)}
-    on.mount={element.on_focus(_ => uncover(element))}
-    on.mousedown={@has_focus = true}
-    on.blur={@has_focus = false}
-  />
+  <div class="caption" class.secret={play.is_playing and not play.caption.is_empty()}>
+    <input
+      aria-label="Caption"
+      placeholder="Put words in his mouth"
+      maxlength={longest_caption}
+      value={play.caption}
+      on.input={play.set_caption(value)}
+    />
+    <span>"Hidden while the skit plays"</span>
+  </div>
 }

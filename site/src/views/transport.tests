@@ -1,8 +1,8 @@
 import test_tabs { BrowserTab, css, wait }
 import ../helpers {
-  copied_code, counts, cut_at, gaps, held_line, is_liquid_at, line_under, mood, open_at, open_page,
-  open_with_short_skit, open_with_skit, place_of, playing_line, recording_line, slider, timer,
-  words,
+  copied_code, counts, cut_at, gaps, held_line, hides_caption, is_liquid_at, line_under, mood,
+  open_at, open_page, open_with_short_skit, open_with_skit, place_of, playing_line, recording_line,
+  slider, timer, words,
 }
 import ../rules/poses { Pose }
 import ../rules/skits { in_flight }
@@ -104,25 +104,24 @@ test "the Caption box hides its words while a skit plays, unless it has the focu
   tab.click("Play")
   wait(1s)
   tab.click("Save pose")
-  expect tab.value("Caption") == "" and tab.is_visible("Restore Deadpan: Mine.")
-  expect tab.attribute("Caption", "placeholder") == "Hidden while the skit plays"
+  expect hides_caption(tab) and tab.is_visible("Restore Deadpan: Mine.")
 
   wait(1s)
   tab.click("Caption")
-  expect tab.value("Caption") == "Mine."
+  expect tab.value("Caption") == "Mine." and not hides_caption(tab)
   tab.press("!")
   wait(500ms)
   expect tab.value("Caption") == "Mine.!" and line_under(tab) == playing_line
   expect timer(tab) == "2.5 / 10 s"
   tab.press("tab")
-  expect tab.value("Caption") == ""
+  expect hides_caption(tab)
 
   // Tab selects the words, as in any box.
   tab.press("shift+tab")
   tab.press("o")
   tab.press("tab")
   tab.click(each("Pause", "Red magnet"))
-  expect tab.value("Caption") == "o" and words(tab) == "o"
+  expect tab.value("Caption") == "o" and words(tab) == "o" and not hides_caption(tab)
 }
 
 test "a skit keeps time, and has the same moments, at any frame rate" {
