@@ -1,8 +1,8 @@
 import test_tabs { BrowserTab, TestColor, css, open_blank_tab, wait }
 import ./helpers {
   color_at, copied_code, counts, cut_at, drag, gaps, held_line, hides_caption, is_liquid_at,
-  line_under, mood, open_at, open_page, open_with_skit, pixels_per_unit, place_of, playing_line,
-  recording_line, slider, timer, words,
+  line_under, mood, open_at, open_page, open_with_short_skit, open_with_skit, pixels_per_unit,
+  place_of, playing_line, recording_line, slider, timer, words,
 }
 import ./png_reading { Image }
 import ./rules/skit_codes { Captioned, forged }
@@ -40,6 +40,41 @@ test "a broken link that's pasted over a face leaves the face alone" {
   expect tab.is_visible("That link's pose couldn't be read.")
   expect place_of(tab, "Red magnet") == (220, 110) and is_liquid_at(tab, 276, 225)
   expect tab.is_checked("Liquid stays where you drop it")
+}
+
+// What follows the # in the link of a straight face.
+fn link_with(caption: Str) -> Text {
+  tab = open_page()
+  tab.type("Caption", caption)
+  code = copied_code(tab)
+  tab.close()
+  code
+}
+
+const punchline = "I told you not to touch the red one."
+
+test "a pose's link that's cut short leaves the face, the caption, a recording and a skit alone" {
+  set_time_limit(5m)
+  caption = each(punchline, "")
+  link = link_with(caption)
+  tab = open_with_short_skit()
+  tab.set_frame_rate(5)
+  tab.type("Caption", "Not yet.")
+  skit = copied_code(tab, button: "Copy skit link")
+  tab.click("Record")
+  wait(2s)
+  for lost in [20, 1, 4, 48] {
+    (before, time) = (copied_code(tab), timer(tab))
+    tab.visit("/#{link.first_bytes(link.size - lost)}")
+    expect tab.is_visible("That link's pose couldn't be read.") and copied_code(tab) == before
+    tab.press_in(css(".toast[data-kind=warning] button"), "enter")
+    wait(1s)
+    expect line_under(tab) == recording_line and timer(tab) != time and words(tab) == "Not yet."
+  }
+
+  expect copied_code(tab, button: "Copy skit link") == skit
+  tab.visit("/#{link}")
+  expect tab.value("Caption") == caption and mood(tab) == "Deadpan" and tab.is_disabled("Stop")
 }
 
 // The code of a 5 s skit in which a brow is torn off, and of its last moment.
