@@ -3,7 +3,7 @@ import browser
 import widgets/toasts
 import ./paint/photo
 import ./play
-import ./rules/poses { Pose }
+import ./rules/pose_links
 import ./rules/skit_codes { Captioned }
 
 pub action download_photo() {
@@ -17,7 +17,7 @@ pub action download_photo() {
 }
 
 pub fn copy_link() {
-  copy_address(play.pose().code(), "Link copied. It opens on this face.")
+  copy_address(pose_links.of(play.pose()), "Link copied. It opens on this face.")
 }
 
 pub fn copy_skit_link() {
@@ -40,14 +40,14 @@ action copy_address(code: Text, notice: Text) {
 pub fn open_link(code: Str) {
   // A new address mustn't cost the player their face, their skit or their recording, unless it has
   // something to put in its place.
-  claim if Pose.from_code(code) is none and Captioned.from_code(code) is none {
+  claim if pose_links.read(code) is none and Captioned.from_code(code) is none {
     play.stir never called
       and play.set_caption never called
       and play.restore never called
       and play.open never called
   }
 
-  if Pose.from_code(code) is some(pose) { return play.restore(pose) }
+  if pose_links.read(code) is some(pose) { return play.restore(pose) }
   if Captioned.from_code(code) is some(skit) { return play.open(skit) }
   if not code.is_empty() {
     kind = if code.starts_with(skit_codes.prefix) { "skit" } else { "pose" }
