@@ -18,7 +18,7 @@ It's written in Stet, whose pages are experimental. It has only been tried in Ch
 - A brow takes 90 drops, half of what it starts with, and with fewer it's missing. It takes 30 to make half a mustache, or a runaway pool for him to watch, and 30 on each side for the brows to meet.
 - His mouth follows his mustache, but he doesn't smile while he's furious, worried or weary. A corner that would have risen then stays at rest.
 - **Show me how** leads the magnets to nine of his fourteen moods. The rest are yours to find.
-- **Save pose** keeps the face and its caption in this browser. **Photo** downloads it, and **Copy link** puts the whole pose in an address for a friend.
+- **Save pose** keeps the face and its caption in this browser. **Photo** downloads it, and **Copy link** puts the whole pose in an address for a friend. One that's cut short or altered gets a warning, and changes nothing.
 - If the browser refuses a save, the album shows it with a warning, and it goes in with the next change that there's room for. Meanwhile what other tabs save and delete still shows, and stands.
 - A pose that's restored, or opened from a link, holds still until you touch a magnet, a distance, the switch or a trick. A line under the face says so. You can caption, save, photograph and send it without waking it.
 - Where the controls stand beside the picture, notices keep off it and the words under it.
@@ -44,6 +44,7 @@ What's known is that the liquid uses plain arithmetic and square roots, which IE
 
 - Only the mustache's slant counts, so he ignores its height, and can be deadpan with half of it gone. A half that's rolled into a ball is level, which counts as curling up.
 - An unsaved face has no Undo. A trick, a restored pose, a friend's link or a reload replaces it.
+- A pose's link from before they began with `#pose.` still opens, but a cut in its caption may go unnoticed. It then opens with part of the caption, and no warning.
 - The album is in the browser's local storage, so a browser that's killed can lose its last minute of saves.
 - His eyes follow only a magnet that a pointer holds, and not one that the keys move.
 - A skit takes in the magnets 60 times a second. If three or four keep moving at once, that can fall to 30, so that the link fits. Blinks aren't recorded.
@@ -104,8 +105,8 @@ The proofs are about what the rules work out. That the page gives the rules the 
 
 **A broken link costs nothing.**
 - Proved: a link that can't be read doesn't wake the face, set the caption, or open a pose or a skit.
-- Only tested: the warning, which links can't be read, and that the face stays and a recording goes on. That a finished skit stays too has only been tried by hand.
-- Known to fail: a pose's link that's cut short within its caption may still be read. It then opens with part of the caption, and no warning (see REVIEWS.md).
+- Proved: a pose's link, as they're made today, can't be read as a pose once it has lost any of its end. A whole one reads just as its entry in the album does.
+- Only tested: the warning, which other links can't be read, and that the face and a finished skit stay, and a recording goes on.
 
 Nothing else is proved about the drawing or the photo, and nothing about the controls. Page tests use the controls and read back the figures. They also decode the downloaded photo, and compare it with the page. No test judges how handsome he is.
 

@@ -6,6 +6,7 @@ import ./helpers {
 import ./rules/cues { Cue }
 import ./rules/grooves
 import ./rules/liquid { Liquid }
+import ./rules/pose_links
 import ./rules/reels { Reel }
 import ./rules/skit_codes { Captioned }
 import ./rules/stage { point }
@@ -75,7 +76,7 @@ fn unsteady(skin: Skin) -> Scene {
 
 // Every drop and magnet that's on the page, as a link has them.
 fn scene_on(tab: BrowserTab) -> Scene {
-  (Pose.from_code(copied_code(tab)) else panic("the link is unreadable")).scene
+  (pose_links.read(copied_code(tab)) else panic("the link is unreadable")).scene
 }
 
 type Bystander =
@@ -196,7 +197,7 @@ fn late_fall() -> (Text, List<Text>) {
   while not played.is_at_end() {
     played.advance()
     if played.tick >= 14 {
-      moments.push(Pose { scene: played.scene, caption: "" }.code())
+      moments.push(pose_links.of(Pose { scene: played.scene, caption: "" }))
     }
   }
 

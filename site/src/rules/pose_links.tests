@@ -11,3 +11,17 @@ test "a whole link has its whole caption, and one that's cut short anywhere can'
     expect read(link[..at]) is none and Captioned.from_code(link[..at]) is none
   }
 }
+
+test "a link that has any character changed or left out is refused" {
+  link = of(Pose { scene: Scene {}, caption: "Mine." })
+  for at in 0..link.size {
+    other = if link[at] == 'A' { "B" } else { "A" }
+    expect ["", other].all(it => read("{link[..at]}{it}{link[at + 1..]}") is none)
+  }
+}
+
+const bare: Str = embed "sample_pose.txt"
+
+test "a link from before there was a checksum still opens" {
+  expect read(bare)?.caption == "Où sont-ils?" and read(bare) == Pose.from_code(bare)
+}

@@ -5,6 +5,7 @@ import ../helpers {
   open_posed, open_with_short_skit, open_with_skit, place_of, playing_line, recording_line, slider,
   timer, words,
 }
+import ../rules/pose_links
 import ../rules/stage { point }
 
 with test_tabs
@@ -264,7 +265,9 @@ test "a skit is kept once beside an older pose, and choosing either shows it on 
   tab.click("Restore Bereft: Où sont-ils?")
   wait(1s)
   expect is_in_view(tab, css(".stage")) and line_under(tab).starts_with("Pose held.")
-  expect copied_code(tab) == old_pose
+  expect pose_links.read(copied_code(tab))?.code() == old_pose
+  tab.click("Save pose")
+  expect captions(tab) == ["Où sont-ils?", "This is my excited face."]
 }
 
 test "a skit is saved with its last face and the caption in the box, whatever is on the stage" {

@@ -4,6 +4,7 @@ import ../helpers {
   open_at, open_page, open_with_short_skit, open_with_skit, place_of, playing_line, recording_line,
   slider, timer, words,
 }
+import ../rules/pose_links
 import ../rules/poses { Pose }
 import ../rules/skits { in_flight }
 
@@ -168,7 +169,7 @@ test "the seconds count down, and a hidden tab's don't count, in recording or in
 
 test "Record wakes a held pose, and restoring one drops the recording but not the skit" {
   set_time_limit(120s)
-  code = Pose { scene: in_flight(), caption: "" }.code()
+  code = pose_links.of(Pose { scene: in_flight(), caption: "" })
   tab = open_at("/#{code}")
   tab.click("Save pose")
   tab.click("Record")
