@@ -1,0 +1,41 @@
+#!/usr/bin/env node
+// A restart of the browser's graphics wipes every canvas, which no page test can bring about.
+import assert from "node:assert/strict";
+import { samplePose, until, withBrowser } from "./support/chromium.mjs";
+
+const gpuInSoftware = ["--use-angle=swiftshader", "--ignore-gpu-blocklist"];
+
+// Each canvas on the page, shrunk to 60 pixels across.
+const pictures = tab => tab.evaluate(`[...document.querySelectorAll("canvas")].map(canvas => {
+  const pen = new OffscreenCanvas(60, 60).getContext("2d", { willReadFrequently: true });
+  pen.drawImage(canvas, 0, 0, 60, 60);
+  return [...pen.getImageData(0, 0, 60, 60).data];
+})`);
+
+// This allows for a blink.
+const areAlike = (before, after) =>
+  before.filter((value, at) => Math.abs(value - after[at]) > 60).length < 150;
+
+const untilPainted = (tab, count) =>
+  until("the pictures", async () => (await pictures(tab)).filter(it => it[3]).length === count);
+
+async function survivesRestart(browser, tab) {
+  const [before, line] = [await pictures(tab), await tab.texts("figcaption small")];
+  await tab.evaluate(`
+    window.restored = 0;
+    document.querySelectorAll("canvas").forEach(it => { it.oncontextrestored = () => restored++ })`);
+  await browser.send("Browser.crashGpuProcess");
+  await until("the graphics", async () => (await tab.evaluate("restored")) === before.length);
+  for (let frame = 0; frame < 2; frame++) await tab.evaluate("new Promise(requestAnimationFrame)");
+
+  const after = await pictures(tab);
+  before.forEach((it, index) => assert.ok(areAlike(it, after[index]), `picture ${index} differs`));
+  assert.deepEqual(await tab.texts("figcaption small"), line);
+}
+
+await withBrowser(gpuInSoftware, async browser => {
+  const tab = await browser.open(samplePose);
+  await tab.click("Save pose");
+  await untilPainted(tab, 2);
+  await survivesRestart(browser, tab);
+});
