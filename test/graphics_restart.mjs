@@ -1,7 +1,7 @@
 #!/usr/bin/env node
 // A restart of the browser's graphics wipes every canvas, which no page test can bring about.
 import assert from "node:assert/strict";
-import { samplePose, until, withBrowser } from "./support/chromium.mjs";
+import { samplePose, sampleSkit, until, withBrowser } from "./support/chromium.mjs";
 
 const gpuInSoftware = ["--use-angle=swiftshader", "--ignore-gpu-blocklist"];
 
@@ -33,9 +33,39 @@ async function survivesRestart(browser, tab) {
   assert.deepEqual(await tab.texts("figcaption small"), line);
 }
 
+// The liquid is put on its layer in every frame, until the page has come to rest.
+async function untilAtRest(tab) {
+  await tab.evaluate(`{
+    const pen = CanvasRenderingContext2D.prototype, put = pen.putImageData;
+    window.idleFrames = 0;
+    pen.putImageData = function (...given) { idleFrames = 0; put.apply(this, given) };
+    const count = () => { idleFrames++; requestAnimationFrame(count) };
+    count();
+  }`);
+  await until("the liquid to rest", () => tab.evaluate("idleFrames > 10"), 180);
+}
+
+// The ways that a face can come to be drawn once and left: each has an address, and then steps.
+const stills = {
+  "a held pose": [samplePose, async () => {}],
+  "a paused skit": [sampleSkit, async tab => {
+    await tab.click("Save skit");
+    await tab.click("Pause");
+  }],
+  "liquid at rest": ["", async tab => {
+    await tab.click("Deadpan");
+    await untilAtRest(tab);
+  }],
+};
+
+// Chromium gives up on the GPU after a few restarts, so the later ones are of drawing without it.
 await withBrowser(gpuInSoftware, async browser => {
-  const tab = await browser.open(samplePose);
-  await tab.click("Save pose");
-  await untilPainted(tab, 2);
-  await survivesRestart(browser, tab);
+  for (const [name, [code, steps]] of Object.entries(stills)) {
+    console.log(name);
+    const tab = await browser.open(code);
+    await steps(tab);
+    await tab.click("Save pose");
+    await untilPainted(tab, 1 + (await tab.texts(".album li")).length);
+    for (let restart = 0; restart < 2; restart++) await survivesRestart(browser, tab);
+  }
 });
