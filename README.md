@@ -21,6 +21,7 @@ It's written in Stet, whose pages are experimental. It has only been tried in Ch
 - **Save pose** keeps the face and its caption in this browser. **Photo** downloads it, and **Copy link** puts the whole pose in an address for a friend. One that's cut short or altered gets a warning, and changes nothing.
 - If the browser refuses a save, the album shows it with a warning, and it goes in with the next change that there's room for. Meanwhile what other tabs save and delete still shows, and stands.
 - A pose that's restored, or opened from a link, holds still until you touch a magnet, a distance, the switch or a trick. A line under the face says so. You can caption, save, photograph and send it without waking it.
+- If the browser's graphics restart, the picture and the album's pictures are drawn again, and nothing is woken. In an album of hundreds, those far from view take longer than two seconds.
 - Where the controls stand beside the picture, notices keep off it and the words under it.
 
 ## Skits
@@ -108,7 +109,7 @@ The proofs are about what the rules work out. That the page gives the rules the 
 - Proved: a pose's link, as they're made today, can't be read as a pose once it has lost any of its end. A whole one reads just as its entry in the album does.
 - Only tested: the warning, which other links can't be read, and that the face and a finished skit stay, and a recording goes on.
 
-Nothing else is proved about the drawing or the photo, and nothing about the controls. Page tests use the controls and read back the figures. They also decode the downloaded photo, and compare it with the page. No test judges how handsome he is.
+Nothing else is proved about the drawing or the photo, and nothing about the controls. Page tests use the controls and read back the figures, and the scripts in test/ try a restart of the graphics, a storage that's really full, and the hidden caption's pixels. Tests also decode the downloaded photo, and compare it with the page. No test judges how handsome he is.
 
 The physics is a toy's. Magnets' strengths add, and never cancel. A millimeter of a magnet's distance from the skin counts for a third of one across the face. Gravity presses the liquid onto the face, so nothing drips. Spikes are placed in rings, out to 55 mm from each magnet, and don't emerge from the flow.
 

@@ -26,6 +26,9 @@ async function survivesRestart(browser, tab) {
     document.querySelectorAll("canvas").forEach(it => { it.oncontextrestored = () => restored++ })`);
   await browser.send("Browser.crashGpuProcess");
   await until("the graphics", async () => (await tab.evaluate("restored")) === before.length);
+
+  // This goes by the page's own timers and frames, so that a busy machine doesn't count against it.
+  await tab.evaluate("new Promise(resolve => setTimeout(resolve, 500))");
   for (let frame = 0; frame < 2; frame++) await tab.evaluate("new Promise(requestAnimationFrame)");
 
   const after = await pictures(tab);
@@ -45,27 +48,27 @@ async function untilAtRest(tab) {
   await until("the liquid to rest", () => tab.evaluate("idleFrames > 10"), 180);
 }
 
-// The ways that a face can come to be drawn once and left: each has an address, and then steps.
-const stills = {
-  "a held pose": [samplePose, async () => {}],
-  "a paused skit": [sampleSkit, async tab => {
-    await tab.click("Save skit");
-    await tab.click("Pause");
-  }],
-  "liquid at rest": ["", async tab => {
-    await tab.click("Deadpan");
-    await untilAtRest(tab);
-  }],
-};
-
-// Chromium gives up on the GPU after a few restarts, so the later ones are of drawing without it.
-await withBrowser(gpuInSoftware, async browser => {
-  for (const [name, [code, steps]] of Object.entries(stills)) {
-    console.log(name);
+// Each case has a browser of its own, since Chromium quits after a few restarts.
+async function tryStill(name, flags, code, makeStill) {
+  console.log(name);
+  await withBrowser(flags, async browser => {
     const tab = await browser.open(code);
-    await steps(tab);
+    await makeStill(tab);
     await tab.click("Save pose");
     await untilPainted(tab, 1 + (await tab.texts(".album li")).length);
     for (let restart = 0; restart < 2; restart++) await survivesRestart(browser, tab);
-  }
+  });
+}
+
+await tryStill("a held pose", gpuInSoftware, samplePose, async () => {});
+
+await tryStill("a paused skit", gpuInSoftware, sampleSkit, async tab => {
+  await tab.click("Pause");
+  await tab.click("Save skit");
+});
+
+// Canvases are wiped even with no GPU, and the liquid's 20 seconds then pass much sooner.
+await tryStill("liquid at rest", [], "", async tab => {
+  await tab.click("Deadpan");
+  await untilAtRest(tab);
 });

@@ -31,7 +31,7 @@ export async function withBrowser(flags, steps) {
     { stdio: ["ignore", "ignore", "ignore", "pipe", "pipe"] },
   );
   const exited = new Promise(resolve => chromium.on("exit", resolve));
-  const deadline = setTimeout(() => chromium.kill(), 240_000);
+  const deadline = setTimeout(() => chromium.kill("SIGKILL"), 240_000);
   const send = connect(chromium);
   const site = `http://127.0.0.1:${server.address().port}/`;
   try {
@@ -49,8 +49,8 @@ export async function withBrowser(flags, steps) {
 function connect(chromium) {
   const waiting = new Map();
   let lastId = 0, unread = "";
+  const gone = new Promise((_, reject) => chromium.on("exit", () => reject(new Error("no browser"))));
   chromium.stdio[3].on("error", () => {});
-  chromium.on("exit", () => waiting.forEach(it => it.reject(new Error("Chromium has gone"))));
   chromium.stdio[4].setEncoding("utf8").on("data", text => {
     const messages = (unread + text).split("\0");
     unread = messages.pop();
@@ -62,6 +62,7 @@ function connect(chromium) {
   });
 
   return (method, params = {}, sessionId) => new Promise((resolve, reject) => {
+    gone.catch(reject);
     waiting.set(++lastId, { resolve, reject });
     chromium.stdio[3].write(`${JSON.stringify({ id: lastId, method, params, sessionId })}\0`);
   });

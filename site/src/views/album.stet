@@ -168,6 +168,17 @@ fn choose(entry: Entry) {
   Window.scroll_into_view("portrait")
 }
 
+// A restart of the browser's graphics wipes the canvas.
+fn keep_painted(canvas: HTMLCanvasElement, pose: Pose) {
+  loop {
+    portrait.paint_still(canvas, pose.scene, thumbnail_pixels)
+    _ = await canvas.next_contextrestored()
+
+    // A long album takes seconds to paint, so what's far from view waits its turn.
+    await sleep(250us * canvas.get_bounding_client_rect().top.abs().to_int_clamped(low: 0))
+  }
+}
+
 view Snapshot(code: Str, last_face: Str?) {
   live saved = Entry.of(code, last_face)
 
@@ -180,10 +191,7 @@ view Snapshot(code: Str, last_face: Str?) {
     <li>
       <button class="plain" aria-label="{verb} {name}" on.click={choose(entry)}>
         if entry.pose is some(pose) {
-          <canvas
-            aria-hidden="true"
-            on.mount={portrait.paint_still(element, pose.scene, thumbnail_pixels)}
-          ></canvas>
+          <canvas aria-hidden="true" on.mount={await keep_painted(element, pose)}></canvas>
         } else {
           <canvas class="undeveloped" aria-hidden="true"></canvas>
         }

@@ -11,6 +11,9 @@ const most_pixels = 1200
 
 var was_hidden = false
 
+// A restart of the browser's graphics wipes every canvas, the easel's layer of liquid among them.
+var was_wiped = false
+
 pub view Picture() {
   <div class="stage">
     <canvas
@@ -27,6 +30,7 @@ fn animate(canvas: HTMLCanvasElement) {
   var look = Look.of(play.face)
   var was_blinking = false
   document.on_visibilitychange(_ => @was_hidden = true)
+  canvas.on_contextrestored(_ => @was_wiped = true)
   var last_frame = await Window.next_frame()
   loop {
     now = await Window.next_frame()
@@ -36,8 +40,8 @@ fn animate(canvas: HTMLCanvasElement) {
     @was_hidden = false
     last_frame = now
 
-    is_resized = pixels_across(canvas) != canvas.width
-    if is_resized { easel = fitted_easel(canvas) }
+    needs_easel = replace(edit @was_wiped, false) or pixels_across(canvas) != canvas.width
+    if needs_easel { easel = fitted_easel(canvas) }
     has_moved = play.advance(seconds, handles.in_hand)
     if has_moved { easel.shade_liquid(play.scene) }
 
@@ -49,7 +53,7 @@ fn animate(canvas: HTMLCanvasElement) {
     }
 
     shut = blink_at(now)
-    if is_resized or has_moved or was_blinking { easel.paint(play.scene, look.blinking(shut)) }
+    if needs_easel or has_moved or was_blinking { easel.paint(play.scene, look.blinking(shut)) }
     was_blinking = shut > 0.0
   }
 }
