@@ -44,9 +44,17 @@ What's known is that the liquid uses plain arithmetic and square roots, which IE
 ## Limits
 
 - Only the mustache's slant counts, so he ignores its height, and can be deadpan with half of it gone. A half that's rolled into a ball is level, which counts as curling up.
+- Each brow is measured in its own zone, so a round ball between his eyes can read as two slanting brows.
+- Four magnets at 10 mm on one spot make the pool throb without end, which can make his mood flicker.
 - An unsaved face has no Undo. A trick, a restored pose, a friend's link or a reload replaces it.
 - A pose's link from before they began with `#pose.` still opens, but a cut in its caption may go unnoticed. It then opens with part of the caption, and no warning.
 - The album is in the browser's local storage, so a browser that's killed can lose its last minute of saves.
+- An album that can't be read looks like a new one. The next save keeps its text under `poses.unread`, but the page doesn't say so.
+- Undoing two deletions, the earlier one first, can swap the two entries.
+- Going to the link that's already in the address bar does nothing. A reload opens it again.
+- A link that's opened in a tab that's scrolled down doesn't bring the face into view, so a skit can play out of sight.
+- On a phone, a scroll that starts on a distance slider moves it, and so takes over from a held skit.
+- A second finger can't press Stop while the first holds a magnet.
 - His eyes follow only a magnet that a pointer holds, and not one that the keys move.
 - A skit takes in the magnets 60 times a second. If three or four keep moving at once, that can fall to 30, so that the link fits. Blinks aren't recorded.
 - A skit's length is shown to the nearest tenth, and the slider's last stop is its very end.
@@ -55,7 +63,7 @@ What's known is that the liquid uses plain arithmetic and square roots, which IE
 - An unsaved skit has no Undo either.
 - What Start here cuts off is never shown, but stays in the skit's code as a lead-in, since that's the only way for a link to have the very same liquid. So the link is no shorter, and on opening it the page keeps the face that it had, and says "Finding that moment…", until it has worked through the lead-in. For the busiest skit that took 0.2 s with 2 s cut off, and 1.5 s with 14.9 s cut off, or 5 s on a CPU slowed four times. What End here cuts off is gone.
 - The album shows each entry's words even while that skit plays. The Caption box hides them only from sight, so a screen reader can read them there too.
-- Beside the picture, notices lie over the distance sliders for their few seconds, or over the album if that's been scrolled up to them.
+- Notices lie over controls for their few seconds. Beside the picture that's the distance sliders, or the tricks or the album once scrolled. On a phone it can be Save skit and the album, and on an upright tablet Record, Stop and the skit's slider.
 - Any change to how the liquid flows would change the skits that have been saved and sent. The test of rules/sample_skit.txt is there to notice that.
 
 ## The rules
