@@ -18,7 +18,7 @@ It's written in Stet, whose pages are experimental. It has only been tried in Ch
 - A brow takes 90 drops, half of what it starts with, and with fewer it's missing. It takes 30 to make half a mustache, or a runaway pool for him to watch, and 30 on each side for the brows to meet.
 - His mouth follows his mustache, but he doesn't smile while he's furious, worried or weary. A corner that would have risen then stays at rest.
 - **Show me how** leads the magnets to nine of his fourteen moods. The rest are yours to find.
-- **Save pose** keeps the face and its caption in this browser. **Photo** downloads it, and **Copy link** puts the whole pose in an address for a friend. One that's cut short or altered gets a warning, and changes nothing.
+- **Save pose** keeps the face and its caption in this browser. **Photo** downloads it, and **Copy link** puts the whole pose in an address for a friend. A link that's cut short or altered gets a warning, and changes nothing.
 - If the browser refuses a save, the album shows it with a warning, and it goes in with the next change that there's room for. Meanwhile what other tabs save and delete still shows, and stands.
 - A pose that's restored, or opened from a link, holds still until you touch a magnet, a distance, the switch or a trick. A line under the face says so. You can caption, save, photograph and send it without waking it.
 - If the browser's graphics restart, the picture and the album's pictures are drawn again, and nothing is woken. In an album of hundreds, those far from view take longer than two seconds.
@@ -48,7 +48,7 @@ What's known is that the liquid uses plain arithmetic and square roots, which IE
 - Four magnets at 10 mm on one spot make the pool throb without end, which can make his mood flicker.
 - An unsaved face has no Undo. A trick, a restored pose, a friend's link or a reload replaces it.
 - A pose's link from before they began with `#pose.` still opens, but a cut in its caption may go unnoticed. It then opens with part of the caption, and no warning.
-- The album is in the browser's local storage, so a browser that's killed can lose its last minute of saves.
+- The album is in the browser's local storage, so a browser that's killed can lose its last minute of saves. That storage has no lock, so if two tabs save within a few milliseconds, one save may be lost.
 - An album that can't be read looks like a new one. The next save keeps its text under `poses.unread`, but the page doesn't say so.
 - Undoing two deletions, the earlier one first, can swap the two entries.
 - Going to the link that's already in the address bar does nothing. A reload opens it again.

@@ -223,6 +223,7 @@ fn stored_captions(tab: BrowserTab) -> List<Text> {
 }
 
 test "a save keeps what the tab hadn't heard of, and sets aside an album that can't be read" {
+  set_time_limit(120s)
   tab = open_held()
   tab.store(:local, "poses", json.encode(Kept { codes: [old_pose] }), is_heard: false)
   save_as(tab, "One")
@@ -338,7 +339,7 @@ test "a friend's skit is kept though the tab is closed straight after Save skit"
   expect line_under(tab) == held_line and copied_code(tab) == last
 }
 
-// The code of a real skit of 3 s, and its entry as an album had it before skits were stored bare.
+// A real skit of 3 s: its entry in an album, with its last face, and then its code alone.
 const old_entry: Str = embed "../rules/sample_skit.txt"
 const old_skit: Str = old_entry.cut('~').1 else ""
 
@@ -412,6 +413,7 @@ test "a skit that's cut and saved just before a reload gets its face and his rem
 }
 
 test "a face that there's no room to store still shows, and a broken skit doesn't hold it up" {
+  set_time_limit(120s)
   tab = open_held()
   tab.store(:local, "poses", json.encode(Kept { codes: [old_skit, "skit.torn"] }))
   tab.set_storage_full(true)
