@@ -5,8 +5,8 @@ import ./helpers {
   place_of, playing_line, recording_line, slider, timer, words,
 }
 import ./png_reading { Image }
-import ./rules/skit_codes { Captioned, forged }
-import ./rules/skits { idle_for }
+import ./rules/fixtures { forged, idle_for }
+import ./rules/skit_codes { Captioned }
 
 with test_tabs
 

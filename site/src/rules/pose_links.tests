@@ -1,3 +1,4 @@
+import ./fixtures { sample_pose }
 import ./scenes { Scene }
 import ./skit_codes { Captioned }
 
@@ -20,8 +21,7 @@ test "a link that has any character changed or left out is refused" {
   }
 }
 
-const bare: Str = embed "sample_pose.txt"
-
 test "a link from before there was a checksum still opens" {
-  expect read(bare)?.caption == "Où sont-ils?" and read(bare) == Pose.from_code(bare)
+  expect read(sample_pose)?.caption == "Où sont-ils?"
+    and read(sample_pose) == Pose.from_code(sample_pose)
 }

@@ -1,3 +1,5 @@
+import ./fixtures { sample_pose }
+
 test "a pose reads back, with every drop within an eighth of a unit" {
   var scene = Scene { skin: each(:slick, :sticky) }
   scene.magnets.lead(:green, point(333.25, 470.0))
@@ -67,17 +69,14 @@ test "a pose that's saved at any moment of a pull reads back with the same face"
 
 fn quarter_point(x: u16, y: u16) -> Point { point(F64(x % 3200), F64(y % 3200)) / 4.0 }
 
-// The page made this. Codes like it are in people's albums and links, so it has to go on reading.
-const sample: Str = embed "sample_pose.txt"
-
 test "a real code from the first version reads as the pose that it was made from" {
-  pose = Pose.from_code(sample) else panic("it's unreadable")
+  pose = Pose.from_code(sample_pose) else panic("it's unreadable")
   expect pose.caption == "Où sont-ils?" and pose.scene.skin == :sticky
   expect pose.scene.magnets.all.map(magnet => Int(magnet.gap)) == [18, 35, 100, 100]
   expect pose.scene.magnets.get(:red).spot == point(100.0, 215.0)
   expect reading.of(pose.scene.liquid.drops).tally
     == reading.Tally { left_brow: 0, right_brow: 31, mustache: 240, astray: 329 }
-  expect pose.code() == sample
+  expect pose.code() == sample_pose
 
   // He was only robbed when this was saved, since 31 drops then made a brow.
   expect pose.mood() == :bereft

@@ -1,4 +1,4 @@
-import ./skits { in_flight, juggling }
+import ./fixtures { in_flight, juggling }
 import ./stage { point }
 
 type Act = lead(Color, u8, u8) | set_gap(Color, u8) | flip_switch | hold(Color?) | juggle

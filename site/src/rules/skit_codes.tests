@@ -1,7 +1,8 @@
+import ./fixtures { forged, idle_for, in_flight, juggling, sample_last_face, sample_skit }
 import ./forces { Skin }
 import ./magnets { Color, Magnets }
 import ./reels { Reel }
-import ./skits { Cut, idle_for, in_flight, juggling }
+import ./skits { Cut }
 import ./stage { point }
 
 test "whatever is done in a skit, it reads back exactly" (
@@ -50,13 +51,6 @@ test "a code that's cut short anywhere, or has any character changed, is refused
     other = if code[at] == 'A' { "B" } else { "A" }
     expect Captioned.from_code("{code[..at]}{other}{code[at + 1..]}") is none
   }
-}
-
-// A code with a good checksum, in which every byte of the liquid and the magnets is `filler`.
-pub fn forged(count: u16, script: [u8], filler: u8 = 100, its_version: u8 = 1) -> Text {
-  var bytes = [its_version] + List.filled(1800, filler)
-  bytes.put_be16(count)
-  sealed(codec.base64_url([u8(1)] + List.filled(1817, filler)), bytes + script)
 }
 
 test "a forged skit is refused if it's too long, too busy, miscounted or from another version" {
@@ -119,28 +113,22 @@ test "no bytes make the reader panic" (count: u8, script: List<u8>) {
   }
 }
 
-// Chromium recorded this, and the first part is its last moment there. Codes like it are in
-// people's albums and links, so it has to go on playing to that moment.
-const sample: Str = embed "sample_skit.txt"
-
 test "a real skit from the first version plays here just as it did in the browser" {
-  (last, some(code)) = sample.cut('~') else panic("it has two parts")
-  opened = Captioned.from_code(code) else panic("it's unreadable")
+  opened = Captioned.from_code(sample_skit) else panic("it's unreadable")
   var reel = Reel(opened.skit)
   while not reel.is_at_end() { reel.advance() }
 
-  expect reel.tick == 180 and opened.code() == code
-  expect Pose { scene: reel.scene, caption: opened.caption }.code() == last
+  expect reel.tick == 180 and opened.code() == sample_skit
+  expect Pose { scene: reel.scene, caption: opened.caption }.code() == sample_last_face
 }
 
 test "that skit, cut while its liquid is moving and then sent on, ends on the same moment" {
-  (last, some(code)) = sample.cut('~') else panic("it has two parts")
-  var sent = Captioned.from_code(code) else panic("it's unreadable")
+  var sent = Captioned.from_code(sample_skit) else panic("it's unreadable")
   sent.skit.cut(:start_here, 47)
   opened = Captioned.from_code(sent.code()) else panic("it's unreadable")
   var reel = Reel(opened.skit)
   while not reel.is_at_end() { reel.advance() }
 
   expect opened.skit.tick_at(0) == 47 and opened.skit.tenths() == 22
-  expect Pose { scene: reel.scene, caption: opened.caption }.code() == last
+  expect Pose { scene: reel.scene, caption: opened.caption }.code() == sample_last_face
 }

@@ -1,27 +1,7 @@
+import ./fixtures { idle_for, in_flight, juggling }
 import ./magnets { Magnets }
 import ./reading
 import ./stage { point }
-
-// A brow that's on its way to the red magnet.
-pub fn in_flight() -> Scene {
-  var scene = Scene {}
-  scene.magnets.lead(:red, point(250.1, 190.3))
-  for _ in 0..30 { scene.step() }
-
-  scene
-}
-
-// Hands that move the first few magnets, and change their distances, in every tick.
-pub fn juggling(tick: Int, count: Int) -> Scene {
-  var hands = Scene {}
-  for index, color in Color.all[..count] {
-    angle = F64(tick) / 9.0 + F64(index) * 1.6
-    hands.magnets.move(color, point(angle.cos(), angle.sin()) * 170.0 + 400.0)
-    hands.magnets.set_gap(color, 10 + (tick + 20 * index) % 60)
-  }
-
-  hands
-}
 
 test "a skit starts from the face as it stands, with the liquid still moving" {
   scene = in_flight()
@@ -51,13 +31,6 @@ test "two magnets are followed in every tick, and three or four are never two ti
   }
 
   expect skit.is_full()
-}
-
-pub fn idle_for(ticks: Int) -> Skit {
-  var skit = Skit(Scene {})
-  for _ in 0..ticks { skit.add(Cue { skin: :slick, held: none }) }
-
-  skit
 }
 
 test "a skit's length is rounded to a tenth, and the last tenth is its very end" {

@@ -5,6 +5,7 @@ import ../helpers {
   open_posed, open_with_short_skit, open_with_skit, place_of, playing_line, recording_line, slider,
   timer, words,
 }
+import ../rules/fixtures { sample_entry, sample_last_face, sample_pose, sample_skit }
 import ../rules/pose_links
 import ../rules/stage { point }
 
@@ -152,7 +153,7 @@ test "after any change, the album is what the next visit will find, or it says t
 }
 
 // A page whose pose is held, so that two saves differ only in their captions.
-fn open_held() -> BrowserTab { open_at("/#{old_pose}") }
+fn open_held() -> BrowserTab { open_at("/#{sample_pose}") }
 
 fn delete_as(tab: BrowserTab, caption: Str) { tab.press_in("Delete Bereft: {caption}", "enter") }
 
@@ -225,7 +226,7 @@ fn stored_captions(tab: BrowserTab) -> List<Text> {
 test "a save keeps what the tab hadn't heard of, and sets aside an album that can't be read" {
   set_time_limit(120s)
   tab = open_held()
-  tab.store(:local, "poses", json.encode(Kept { codes: [old_pose] }), is_heard: false)
+  tab.store(:local, "poses", json.encode(Kept { codes: [sample_pose] }), is_heard: false)
   save_as(tab, "One")
   expect stored_captions(tab) == ["One", "Où sont-ils?"]
 
@@ -234,8 +235,6 @@ test "a save keeps what the tab hadn't heard of, and sets aside an album that ca
   save_as(tab, "Two")
   expect stored_captions(tab) == ["Two"] and tab.stored(:local, "poses.unread") == "torn"
 }
-
-const old_pose: Str = embed "../rules/sample_pose.txt"
 
 fn is_in_view(tab: BrowserTab, target: Str) -> Bool {
   box = tab.bounding_box(target)
@@ -246,7 +245,7 @@ test "a skit is kept once beside an older pose, and choosing either shows it on 
   set_time_limit(5m)
   tab = open_with_skit()
   tab.resize(390, 800)
-  tab.store(:local, "poses", "\{\"codes\":[\"{old_pose}\"]}")
+  tab.store(:local, "poses", "\{\"codes\":[\"{sample_pose}\"]}")
   for _ in 0..2 { tab.click("Save skit") }
 
   tab.reload()
@@ -266,7 +265,7 @@ test "a skit is kept once beside an older pose, and choosing either shows it on 
   tab.click("Restore Bereft: Où sont-ils?")
   wait(1s)
   expect is_in_view(tab, css(".stage")) and line_under(tab).starts_with("Pose held.")
-  expect pose_links.read(copied_code(tab))?.code() == old_pose
+  expect pose_links.read(copied_code(tab))?.code() == sample_pose
   tab.click("Save pose")
   expect captions(tab) == ["Où sont-ils?", "This is my excited face."]
 }
@@ -339,15 +338,11 @@ test "a friend's skit is kept though the tab is closed straight after Save skit"
   expect line_under(tab) == held_line and copied_code(tab) == last
 }
 
-// A real skit of 3 s: its entry in an album, with its last face, and then its code alone.
-const old_entry: Str = embed "../rules/sample_skit.txt"
-const old_skit: Str = old_entry.cut('~').1 else ""
-
-// A page on which that skit has just been opened, so that its end hasn't been worked out.
+// A page on which the sample skit has just been opened, so that its end hasn't been worked out.
 fn open_unwatched() -> BrowserTab {
   tab = open_blank_tab()
   tab.set_frame_rate(10)
-  tab.visit("/#{old_skit}")
+  tab.visit("/#{sample_skit}")
   tab
 }
 
@@ -360,21 +355,21 @@ test "a skit is stored at once and only once, and its last face joins it in its 
   tab = open_unwatched()
   for _ in 0..2 { tab.click("Save skit") }
 
-  expect stored_entries(tab) == [old_skit] and tab.is_visible("Skit saved.")
+  expect stored_entries(tab) == [sample_skit] and tab.is_visible("Skit saved.")
   tab.click("Save pose")
   tab.focus(css(".album li:last-child .plain"))
   wait(200ms)
-  expect stored_entries(tab)[1..] == [old_entry]
+  expect stored_entries(tab)[1..] == [sample_entry]
   expect tab.is_focused(css(".album li:last-child .plain"))
 
   wait(4s)
   tab.click("Save skit")
-  expect stored_entries(tab) is [first, _] and first == old_entry
+  expect stored_entries(tab) is [first, _] and first == sample_entry
 
   // Here the album knows its last face, and the skit on the stage doesn't.
   tab.reload()
   tab.click("Save skit")
-  expect stored_entries(tab) is [again, _] and again == old_entry
+  expect stored_entries(tab) is [again, _] and again == sample_entry
 }
 
 test "a skit that's deleted before its face is found stays deleted, unless that's undone" {
@@ -392,7 +387,7 @@ test "a skit that's deleted before its face is found stays deleted, unless that'
     expect stored_entries(tab).is_empty() and captions(tab).is_empty()
     tab.click("Undo")
     wait(200ms)
-    expect stored_entries(tab) == [old_entry]
+    expect stored_entries(tab) == [sample_entry]
   }
 }
 
@@ -408,18 +403,18 @@ test "a skit that's cut and saved just before a reload gets its face and his rem
   tab.reload()
   expect tab.texts(css(".album .length")) == ["Skit, 2.5 s"]
   wait(200ms)
-  last = Pose.from_code(old_entry.cut('~').0) else panic("it's unreadable")
+  last = Pose.from_code(sample_last_face) else panic("it's unreadable")
   expect tab.is_visible("Play skit of 2.5 s, {last.mood().label}: {last.mood().remark}")
 }
 
 test "a face that there's no room to store still shows, and a broken skit doesn't hold it up" {
   set_time_limit(120s)
   tab = open_held()
-  tab.store(:local, "poses", json.encode(Kept { codes: [old_skit, "skit.torn"] }))
+  tab.store(:local, "poses", json.encode(Kept { codes: [sample_skit, "skit.torn"] }))
   tab.set_storage_full(true)
   wait(200ms)
   expect captions(tab).size == 1 and tab.count(css(".album .undeveloped")) == 0
-  expect stored_entries(tab) == [old_skit, "skit.torn"] and not tab.is_visible(unsaved_warning)
+  expect stored_entries(tab) == [sample_skit, "skit.torn"] and not tab.is_visible(unsaved_warning)
 }
 
 test "a cut skit is saved beside the whole one, which stays as it was" {

@@ -1,8 +1,8 @@
 import random
 import test_tabs { BrowserTab, wait }
 import ../helpers { copied_code, held_line, line_under, open_at, playing_line, words }
+import ../rules/fixtures { idle_for }
 import ../rules/skit_codes { Captioned }
-import ../rules/skits { idle_for }
 
 with test_tabs
 

@@ -4,9 +4,9 @@ import ../helpers {
   open_at, open_page, open_with_short_skit, open_with_skit, place_of, playing_line, recording_line,
   slider, timer, words,
 }
+import ../rules/fixtures { in_flight }
 import ../rules/pose_links
 import ../rules/poses { Pose }
-import ../rules/skits { in_flight }
 
 with test_tabs
 
