@@ -42,9 +42,16 @@ pub fn open_posed(place: fn(Zone, Point) -> Point) -> BrowserTab {
 
 pub fn pixels_per_unit(tab: BrowserTab) -> F64 { tab.bounding_box(css(canvas)).width / 800.0 }
 
-pub fn color_at(tab: BrowserTab, x: F64, y: F64) -> TestColor {
-  scale = pixels_per_unit(tab)
-  tab.color_at(css(canvas), x * scale, y * scale)
+fn color_in(tab: BrowserTab, picture: Str, x: F64, y: F64) -> TestColor {
+  scale = tab.bounding_box(picture).width / 800.0
+  tab.color_at(picture, x * scale, y * scale)
+}
+
+pub fn color_at(tab: BrowserTab, x: F64, y: F64) -> TestColor { color_in(tab, css(canvas), x, y) }
+
+// The album must have just one picture.
+pub fn color_in_album_at(tab: BrowserTab, x: F64, y: F64) -> TestColor {
+  color_in(tab, css(".album canvas"), x, y)
 }
 
 // This tries a few pixels, since any one of them may be a highlight.
@@ -79,10 +86,19 @@ pub fn mood(tab: BrowserTab) -> Text { tab.texts(css("figcaption strong")).join(
 // Two moments are the same if this is.
 pub fn copied_code(tab: BrowserTab, button: Str = "Copy link") -> Text {
   tab.click(button)
+  code_in_clipboard(tab)
+}
+
+pub fn code_in_clipboard(tab: BrowserTab) -> Text {
   (tab.copied() else panic("nothing was copied")).cut('#').1 else panic("the link has no code")
 }
 
 pub fn counts(tab: BrowserTab) -> List<Text> { tab.texts(css(".census dt + dd")) }
+
+// Each brow's height and slant, or "missing".
+pub fn brows(tab: BrowserTab) -> List<Text> { tab.texts(css(".census .hint")) }
+
+pub fn total(tab: BrowserTab) -> Text { tab.texts(css(".census h2")).join("") }
 
 pub fn gaps(tab: BrowserTab) -> List<Text> { tab.texts(css(".distances small")) }
 
@@ -97,6 +113,7 @@ pub fn timer(tab: BrowserTab) -> Text { tab.texts(css("[role=timer]")).join("") 
 
 pub const slider = "Moment in the skit"
 
+pub const posed_line = "Pose held. Touch a magnet to wake it."
 pub const recording_line = "Recording a skit."
 pub const playing_line = "Skit playing. Touch a magnet to take over."
 pub const held_line = "Skit held. Touch a magnet to wake it."

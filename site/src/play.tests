@@ -1,7 +1,7 @@
 import test_tabs { BrowserTab, css, wait }
 import ./helpers {
-  copied_code, drag, line_under, is_eye_white_at, mood, move_pointer, open_at, open_page, slider,
-  timer, wake,
+  brows, copied_code, counts, drag, is_eye_white_at, line_under, mood, move_pointer, open_at,
+  open_page, posed_line, slider, timer, wake,
 }
 import ./rules/cues { Cue }
 import ./rules/grooves
@@ -13,10 +13,6 @@ import ./rules/stage { point }
 
 with test_tabs
 
-fn says_held(tab: BrowserTab) -> Bool { tab.is_visible("Pose held. Touch a magnet to wake it.") }
-
-fn astray(tab: BrowserTab) -> Text { tab.texts(css(".census dt + dd"))[3] }
-
 test "a pose that's saved in mid-flight comes back as it was, and waits for a touch" {
   set_time_limit(5m)
   tab = open_page()
@@ -26,12 +22,12 @@ test "a pose that's saved in mid-flight comes back as it was, and waits for a to
   wait(100ms)
   tab.click("Save pose")
   wait(8s)
-  expect mood(tab) == "Deadpan" and not says_held(tab)
+  expect mood(tab) == "Deadpan" and line_under(tab) == ""
 
   tab.click("Restore Bereft: I was using those.")
   for _ in 0..6 {
     wait(5s)
-    expect mood(tab) == "Bereft" and astray(tab) == "360" and says_held(tab)
+    expect mood(tab) == "Bereft" and counts(tab)[3] == "360" and line_under(tab) == posed_line
     expect is_eye_white_at(tab, 320, 364) and is_eye_white_at(tab, 480, 364)
   }
 
@@ -42,7 +38,7 @@ test "a pose that's saved in mid-flight comes back as it was, and waits for a to
 
   tab.press_in("Yellow magnet", "right")
   wait(1s)
-  expect astray(tab) != "360" and not says_held(tab)
+  expect counts(tab)[3] != "360" and line_under(tab) == ""
 }
 
 test "a link that's copied in mid-flight opens on that face, which stays" {
@@ -124,7 +120,7 @@ test "however a pose arrives, nothing in it moves while the player leaves it alo
   for action in Bystander.all {
     stand_by(tab, action)
     wait(150ms)
-    expect scene_on(tab) == saved.scene and says_held(tab)
+    expect scene_on(tab) == saved.scene and line_under(tab) == posed_line
   }
 }
 
@@ -155,13 +151,13 @@ test "each kind of touch wakes a pose, which flows on from where it stood" {
   saved = Pose { scene: unsteady(if how == :switch { :sticky } else { :slick }), caption: "" }
   tab = open_at("/#{saved.code()}")
   wait(500ms)
-  expect tab.texts(css(".census .hint"))[1] == "+20 mm, 0°"
+  expect brows(tab)[1] == "+20 mm, 0°"
 
   // The right brow has started to fall, and hasn't made up for the time that it was held.
   touch(tab, how)
   wait(150ms)
-  expect tab.texts(css(".census .hint"))[1].cut(' ').0.to_int() is some(10..=19)
-  expect not says_held(tab)
+  expect brows(tab)[1].cut(' ').0.to_int() is some(10..=19)
+  expect line_under(tab) == ""
 }
 
 // A second in which nothing is touched, while the brows fall.
@@ -257,9 +253,10 @@ test "the line about a held pose moves nothing on the page, and covers none of t
   wait(100ms)
   parts = [css(".stage"), css(".portrait"), css(".distances")]
   places = parts.map(part => tab.bounding_box(part))
-  expect says_held(tab) and not tab.bounding_box(css("figcaption small")).overlaps(places[0])
+  expect line_under(tab) == posed_line
+    and not tab.bounding_box(css("figcaption small")).overlaps(places[0])
   expect not tab.overflows_horizontally(css("html"))
 
   wake(tab)
-  expect not says_held(tab) and parts.map(part => tab.bounding_box(part)) == places
+  expect line_under(tab) == "" and parts.map(part => tab.bounding_box(part)) == places
 }

@@ -1,8 +1,8 @@
 import test_tabs { BrowserTab, TestColor, css, open_blank_tab, wait }
 import ./helpers {
-  color_at, copied_code, counts, cut_at, drag, gaps, held_line, hides_caption, is_liquid_at,
-  line_under, mood, open_at, open_page, open_with_short_skit, open_with_skit, pixels_per_unit,
-  place_of, playing_line, recording_line, slider, timer, words,
+  code_in_clipboard, color_at, copied_code, counts, cut_at, drag, gaps, held_line, hides_caption,
+  is_liquid_at, line_under, mood, open_at, open_page, open_with_short_skit, open_with_skit,
+  pixels_per_unit, place_of, playing_line, recording_line, slider, timer, total, words,
 }
 import ./png_reading { Image }
 import ./rules/fixtures { forged, idle_for }
@@ -16,18 +16,16 @@ test "a friend who opens the link sees the same face" {
   drag(tab, "Red magnet", 220, 110)
   wait(1s)
   tab.type("Caption", "You did what?")
-  tab.click("Copy link")
-  link = tab.copied() else ""
 
-  friend = open_at("/#{link.cut('#').1 else ""}", browser: "friend")
-  expect mood(friend) == "Skeptical" and friend.texts(css("q")) == ["You did what?"]
+  friend = open_at("/#{copied_code(tab)}", browser: "friend")
+  expect mood(friend) == "Skeptical" and words(friend) == "You did what?"
   expect place_of(friend, "Red magnet") == (220, 110) and is_liquid_at(friend, 276, 225)
 }
 
 test "a broken link says so, and loses no liquid" {
   tab = open_at("/#AQAg")
   expect tab.is_visible("That link's pose couldn't be read.")
-  expect tab.is_visible("600 drops in 3 pools")
+  expect total(tab) == "600 drops in 3 pools"
 }
 
 test "a broken link that's pasted over a face leaves the face alone" {
@@ -197,7 +195,7 @@ test "four busy fingers run out the time, and the link still has every moment" {
   for beat in 0..20 {
     if beat == 10 {
       tab.press_in("Copy link", "enter")
-      still = (tab.copied() else "").cut('#').1 else ""
+      still = code_in_clipboard(tab)
     }
 
     for index, color in ["Red", "Blue", "Yellow", "Green"] {

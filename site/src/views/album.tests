@@ -1,9 +1,9 @@
 import random
 import test_tabs { BrowserTab, TestColor, css, open_blank_tab, wait }
 import ../helpers {
-  copied_code, cut_at, drag, held_line, is_liquid_at, line_under, mood, open_at, open_page,
-  open_posed, open_with_short_skit, open_with_skit, place_of, playing_line, recording_line, slider,
-  timer, words,
+  color_in_album_at, copied_code, cut_at, drag, gaps, held_line, is_liquid_at, line_under, mood,
+  open_at, open_page, open_posed, open_with_short_skit, open_with_skit, place_of, playing_line,
+  posed_line, recording_line, slider, timer, words,
 }
 import ../rules/fixtures { sample_entry, sample_last_face, sample_pose, sample_skit }
 import ../rules/pose_links
@@ -18,6 +18,10 @@ fn save_as(tab: BrowserTab, caption: Str) {
 
 fn captions(tab: BrowserTab) -> List<Text> { tab.texts(css(".album small")) }
 
+fn lengths(tab: BrowserTab) -> List<Text> { tab.texts(css(".album .length")) }
+
+fn blank_pictures(tab: BrowserTab) -> Int { tab.count(css(".album .undeveloped")) }
+
 test "a saved pose outlasts a reload, and comes back with its liquid, magnets and caption" {
   set_time_limit(120s)
   tab = open_page()
@@ -27,16 +31,14 @@ test "a saved pose outlasts a reload, and comes back with its liquid, magnets an
   save_as(tab, "Really?")
   tab.reload()
 
-  thumbnail = css(".album canvas")
-  scale = tab.bounding_box(thumbnail).width / 800.0
-  expect tab.color_at(thumbnail, 300.0 * scale, 305.0 * scale).r > 200
-  expect tab.color_at(thumbnail, 500.0 * scale, 305.0 * scale).r < 60
+  expect color_in_album_at(tab, 300, 305).r > 200
+  expect color_in_album_at(tab, 500, 305).r < 60
 
   tab.click("Restore Skeptical: Really?")
   wait(1s)
-  expect mood(tab) == "Skeptical" and tab.texts(css("q")) == ["Really?"]
+  expect mood(tab) == "Skeptical" and words(tab) == "Really?"
   expect place_of(tab, "Red magnet") == (220, 110) and is_liquid_at(tab, 276, 225)
-  expect tab.texts(css(".distances small")) == ["20 mm", "100 mm", "100 mm", "100 mm"]
+  expect gaps(tab) == ["20 mm", "100 mm", "100 mm", "100 mm"]
 }
 
 test "a restored pose leaves no trace of the liquid that it replaces" {
@@ -250,7 +252,7 @@ test "a skit is kept once beside an older pose, and choosing either shows it on 
 
   tab.reload()
   expect captions(tab) == ["This is my excited face.", "Où sont-ils?"]
-  expect tab.texts(css(".album .length")) == ["Skit, 8 s"]
+  expect lengths(tab) == ["Skit, 8 s"]
 
   skit = "Play skit of 8 s, Deadpan: This is my excited face."
   tab.hover(skit)
@@ -264,7 +266,7 @@ test "a skit is kept once beside an older pose, and choosing either shows it on 
 
   tab.click("Restore Bereft: Où sont-ils?")
   wait(1s)
-  expect is_in_view(tab, css(".stage")) and line_under(tab).starts_with("Pose held.")
+  expect is_in_view(tab, css(".stage")) and line_under(tab) == posed_line
   expect pose_links.read(copied_code(tab))?.code() == sample_pose
   tab.click("Save pose")
   expect captions(tab) == ["Où sont-ils?", "This is my excited face."]
@@ -281,9 +283,7 @@ test "a skit is saved with its last face and the caption in the box, whatever is
   tab.click("Save skit")
   expect tab.is_visible("Skit saved.") and line_under(tab) == recording_line
 
-  thumbnail = css(".album canvas")
-  scale = tab.bounding_box(thumbnail).width / 800.0
-  expect tab.color_at(thumbnail, 300.0 * scale, 305.0 * scale).r > 200
+  expect color_in_album_at(tab, 300, 305).r > 200
 
   tab.type("Caption", "")
   tab.click("Play skit of 1 s, Skeptical: Well?")
@@ -313,9 +313,7 @@ fn late_loss() -> (Text, Text) {
 }
 
 fn is_liquid_in_album_at(tab: BrowserTab, x: F64, y: F64) -> Bool {
-  thumbnail = css(".album canvas")
-  scale = tab.bounding_box(thumbnail).width / 800.0
-  tab.color_at(thumbnail, x * scale, y * scale) is TestColor { r: 0..=59, a: 255, .. }
+  color_in_album_at(tab, x, y) is TestColor { r: 0..=59, a: 255, .. }
 }
 
 test "a friend's skit is kept though the tab is closed straight after Save skit" {
@@ -328,7 +326,7 @@ test "a friend's skit is kept though the tab is closed straight after Save skit"
   friend.close()
 
   tab = open_at("/", browser: "friend")
-  expect captions(tab) == ["Gone."] and tab.texts(css(".album .length")) == ["Skit, 15 s"]
+  expect captions(tab) == ["Gone."] and lengths(tab) == ["Skit, 15 s"]
   wait(1s)
   expect is_liquid_in_album_at(tab, 100, 215) and not is_liquid_in_album_at(tab, 300, 305)
 
@@ -376,7 +374,7 @@ test "a skit that's deleted before its face is found stays deleted, unless that'
   set_time_limit(120s)
   tab = open_unwatched()
   tab.click("Save skit")
-  expect tab.count(css(".album .undeveloped")) == 1
+  expect blank_pictures(tab) == 1
   if each(false, true) {
     tab.store(:local, "poses", json.encode(Kept {}), is_heard: false)
     wait(1s)
@@ -401,7 +399,7 @@ test "a skit that's cut and saved just before a reload gets its face and his rem
   tab.click("Save skit")
   expect captions(tab) == ["…"]
   tab.reload()
-  expect tab.texts(css(".album .length")) == ["Skit, 2.5 s"]
+  expect lengths(tab) == ["Skit, 2.5 s"]
   wait(200ms)
   last = Pose.from_code(sample_last_face) else panic("it's unreadable")
   expect tab.is_visible("Play skit of 2.5 s, {last.mood().label}: {last.mood().remark}")
@@ -413,7 +411,7 @@ test "a face that there's no room to store still shows, and a broken skit doesn'
   tab.store(:local, "poses", json.encode(Kept { codes: [sample_skit, "skit.torn"] }))
   tab.set_storage_full(true)
   wait(200ms)
-  expect captions(tab).size == 1 and tab.count(css(".album .undeveloped")) == 0
+  expect captions(tab).size == 1 and blank_pictures(tab) == 0
   expect stored_entries(tab) == [sample_skit, "skit.torn"] and not tab.is_visible(unsaved_warning)
 }
 
@@ -424,7 +422,7 @@ test "a cut skit is saved beside the whole one, which stays as it was" {
   cut_at(tab, "6", "End here")
   tab.click("Save skit")
   tab.reload()
-  expect tab.texts(css(".album .length")) == ["Skit, 6 s", "Skit, 10 s"]
+  expect lengths(tab) == ["Skit, 6 s", "Skit, 10 s"]
   expect tab.is_visible("Play skit of 6 s, Bereft: I was using those.")
 
   tab.click("Play skit of 10 s, Deadpan: This is my excited face.")
@@ -449,7 +447,7 @@ test "a skit from the album can be cut, and cut again, and the album changes onl
 
   tab.click("Save skit")
   tab.reload()
-  expect tab.texts(css(".album .length")) == ["Skit, 0.4 s", "Skit, 0.7 s", "Skit, 1 s"]
+  expect lengths(tab) == ["Skit, 0.4 s", "Skit, 0.7 s", "Skit, 1 s"]
   tab.click("Play skit of 0.4 s, Skeptical: Go on.")
   wait(1600ms)
   expect timer(tab) == "0.4 / 0.4 s" and copied_code(tab) == last

@@ -1,5 +1,7 @@
 import test_tabs { css, wait }
-import ../helpers { drag, is_eye_white_at, is_liquid_at, mood, open_page, open_posed }
+import ../helpers {
+  brows, counts, drag, gaps, is_eye_white_at, is_liquid_at, mood, open_page, open_posed, total,
+}
 import ../rules/grooves
 import ../rules/stage { point }
 
@@ -8,7 +10,7 @@ with test_tabs
 test "the slider, the wheel, the keys and a tap all set the distance" {
   tab = open_page()
   tab.type("Blue distance", "40")
-  expect tab.texts(css(".distances small")) == ["100 mm", "40 mm", "100 mm", "100 mm"]
+  expect gaps(tab) == ["100 mm", "40 mm", "100 mm", "100 mm"]
   for _ in 0..4 { tab.scroll_by("Blue magnet", 0.0, 10.0) }
 
   expect tab.value("Blue distance") == "42"
@@ -25,23 +27,23 @@ test "the slider, the wheel, the keys and a tap all set the distance" {
 test "the census follows a brow up the forehead and off the head" {
   set_time_limit(120s)
   tab = open_page()
-  expect tab.texts(css(".census h2")) == ["600 drops in 3 pools"]
-  expect tab.texts(css(".census dt + dd")) == ["180", "180", "240", "0"]
-  expect tab.texts(css(".census .hint")) == ["0 mm, 0°", "0 mm, 0°"]
+  expect total(tab) == "600 drops in 3 pools"
+  expect counts(tab) == ["180", "180", "240", "0"]
+  expect brows(tab) == ["0 mm, 0°", "0 mm, 0°"]
 
   // On sticky skin the brow gathers right on the magnet's spot, 82 units above its groove.
   tab.click("Liquid stays where you drop it")
   drag(tab, "Red magnet", 220, 110)
   wait(2s)
-  expect tab.texts(css(".census .hint"))[0].starts_with("+27 mm")
+  expect brows(tab)[0].starts_with("+27 mm")
 
   for x in [160.0, 100.0, 40.0] {
     drag(tab, "Red magnet", x, 70)
     wait(700ms)
   }
 
-  expect tab.texts(css(".census dt + dd")) == ["0", "180", "240", "180"]
-  expect tab.texts(css(".census .hint")) == ["missing", "0 mm, 0°"]
+  expect counts(tab) == ["0", "180", "240", "180"]
+  expect brows(tab) == ["missing", "0 mm, 0°"]
 }
 
 test "a brow that's mostly torn off is missing, for his mood, his eye and the census" {
@@ -49,8 +51,8 @@ test "a brow that's mostly torn off is missing, for his mood, his eye and the ce
   tab = open_page()
   drag(tab, "Red magnet", 84, 175)
   wait(5s)
-  expect tab.texts(css(".census dt + dd"))[0].to_int() is some(70..=82)
-  expect tab.texts(css(".census .hint"))[0] == "missing"
+  expect counts(tab)[0].to_int() is some(70..=82)
+  expect brows(tab)[0] == "missing"
   expect mood(tab) == "Robbed" and is_eye_white_at(tab, 320, 364)
 }
 
@@ -61,10 +63,10 @@ test "a pose with 90 drops on the left forehead has a brow there, and one with 8
     if zone == :left_forehead and seat.x < cut { seat - point(180.0, 0.0) } else { seat }
   })
 
-  expect tab.texts(css(".census dt + dd")) == ["{kept}", "180", "240", "{180 - kept}"]
-  expect tab.texts(css(".census h2")) == ["600 drops in 4 pools"]
-  expect tab.texts(css(".census .hint"))[0].ends_with("°") == (kept == 90)
-  expect (tab.texts(css(".census .hint"))[0] == "missing") == (kept == 89)
+  expect counts(tab) == ["{kept}", "180", "240", "{180 - kept}"]
+  expect total(tab) == "600 drops in 4 pools"
+  expect brows(tab)[0].ends_with("°") == (kept == 90)
+  expect (brows(tab)[0] == "missing") == (kept == 89)
   expect (mood(tab) == "Robbed") == (kept == 89)
 }
 
@@ -76,7 +78,7 @@ test "the census gives each brow its own height and slant" {
     else => seat
   })
 
-  expect tab.texts(css(".census .hint")) == ["+10 mm, 0°", "-5 mm, +10°"]
+  expect brows(tab) == ["+10 mm, 0°", "-5 mm, +10°"]
 }
 
 test "the page keeps working until liquid from a far corner has crept all the way home" {
@@ -85,9 +87,9 @@ test "the page keeps working until liquid from a far corner has crept all the wa
   expect mood(tab) == "Bereft"
   tab.click("Liquid stays where you drop it")
   wait(7s)
-  expect tab.texts(css(".census dt + dd")) == ["180", "180", "240", "0"]
+  expect counts(tab) == ["180", "180", "240", "0"]
   expect mood(tab) == "Deadpan"
-  expect tab.texts(css(".census .hint")).all(it => it.starts_with("0 mm"))
+  expect brows(tab).all(it => it.starts_with("0 mm"))
 }
 
 test "liquid stays where it's dropped until the switch is turned off" {

@@ -1,8 +1,8 @@
 import test_tabs { BrowserTab, css, wait }
 import ../helpers {
   copied_code, counts, cut_at, gaps, held_line, hides_caption, is_liquid_at, line_under, mood,
-  open_at, open_page, open_with_short_skit, open_with_skit, place_of, playing_line, recording_line,
-  slider, timer, words,
+  open_at, open_page, open_with_short_skit, open_with_skit, place_of, playing_line, posed_line,
+  recording_line, slider, timer, words,
 }
 import ../rules/fixtures { in_flight }
 import ../rules/pose_links
@@ -185,7 +185,7 @@ test "Record wakes a held pose, and restoring one drops the recording but not th
     tab.click(css(".album .plain"))
     wait(200ms)
     expect copied_code(tab) == code and tab.is_disabled("Stop") and tab.is_disabled("Pause")
-    expect line_under(tab) == "Pose held. Touch a magnet to wake it."
+    expect line_under(tab) == posed_line
   }
 
   tab.click("Play")
