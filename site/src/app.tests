@@ -1,8 +1,10 @@
 import test_tabs { css, wait }
 import ./helpers {
-  drag, is_eye_white_at, is_liquid_at, mood, move_pointer, open_at, open_page, pixels_per_unit,
-  place_of, wake,
+  drag, held_line, is_eye_white_at, is_in_view, is_liquid_at, line_under, mood, move_pointer,
+  open_at, open_page, open_with_short_skit, pixels_per_unit, place_of, playing_line, posed_line,
+  wake,
 }
+import ./rules/fixtures { unsteady }
 import ./rules/poses { Pose }
 import ./rules/scenes { Scene }
 import ./rules/stage { point }
@@ -103,4 +105,55 @@ test "on a phone, the face and the sliders fit on one screen" {
   slider = tab.bounding_box("Green distance")
   expect not tab.overflows_horizontally(css("html")) and slider.y + slider.height < 760.0
   expect is_liquid_at(tab, 300, 305)
+}
+
+test "on a desktop, notices are in view, and off the picture, its words and the skit's buttons" {
+  set_time_limit(120s)
+  tab = open_with_short_skit()
+  tab.resize(1280, 800)
+  for button in ["Copy link", "Save pose", "Save skit"] { tab.click(button) }
+
+  for scroll in [-2000.0, 2000.0] {
+    tab.scroll_by(css(".stage"), 0.0, scroll)
+    wait(300ms)
+    notices = tab.bounding_boxes(css(".toast"))
+    expect notices.size == 3 and is_in_view(tab, css(".toasts"))
+    for part in tab.bounding_boxes(css(".portrait, .transport, .ways, .album")) {
+      expect not notices.any(notice => notice.overlaps(part))
+    }
+  }
+
+  drag(tab, "Yellow magnet", 200, 600)
+  expect place_of(tab, "Yellow magnet") == (200, 600) and tab.count(css(".toast")) == 3
+}
+
+test "the line about a held pose moves nothing on the page, and covers none of the face" {
+  set_time_limit(120s)
+  tab = open_at(
+    "/#{Pose { scene: unsteady(:slick), caption: each("", "Wow. ".repeat(12)) }.code()}"
+  )
+  tab.resize(each(1280, 320), 800)
+  wait(100ms)
+  parts = [css(".stage"), css(".portrait"), css(".distances")]
+  places = parts.map(part => tab.bounding_box(part))
+  expect line_under(tab) == posed_line
+    and not tab.bounding_box(css("figcaption small")).overlaps(places[0])
+  expect not tab.overflows_horizontally(css("html"))
+
+  wake(tab)
+  expect line_under(tab) == "" and parts.map(part => tab.bounding_box(part)) == places
+}
+
+test "on a page that's scrolled to its end, a long caption's arrival doesn't move the face" {
+  set_time_limit(120s)
+  tab = open_with_short_skit()
+  tab.type("Caption", "W".repeat(60))
+  tab.click("Save skit")
+  tab.click("Play")
+  tab.scroll_by(css(".census"), 0.0, 2000.0)
+  wait(300ms)
+  place = tab.bounding_box(css(".stage"))
+  expect line_under(tab) == playing_line
+  wait(1s)
+  expect line_under(tab) == held_line and tab.bounding_box(css(".stage")) == place
 }

@@ -69,6 +69,11 @@ pub fn place_of(tab: BrowserTab, magnet: Str) -> (Int, Int) {
   (10 * x.round().to_int_clamped(), 10 * y.round().to_int_clamped())
 }
 
+pub fn is_in_view(tab: BrowserTab, target: Str) -> Bool {
+  box = tab.bounding_box(target)
+  box.y >= 0.0 and box.y + box.height <= 800.0
+}
+
 pub fn move_pointer(tab: BrowserTab, x: F64, y: F64) {
   scale = pixels_per_unit(tab)
   tab.point_at(css(".stage"), x * scale, y * scale)

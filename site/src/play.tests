@@ -4,12 +4,10 @@ import ./helpers {
   open_page, posed_line, slider, timer, wake,
 }
 import ./rules/cues { Cue }
-import ./rules/grooves
-import ./rules/liquid { Liquid }
+import ./rules/fixtures { unsteady }
 import ./rules/pose_links
 import ./rules/reels { Reel }
 import ./rules/skit_codes { Captioned }
-import ./rules/stage { point }
 
 with test_tabs
 
@@ -59,15 +57,6 @@ test "a link that's copied in mid-flight opens on that face, which stays" {
   }
 
   expect friend.count(css(".album li")) == 1
-}
-
-// Nothing holds this liquid up, so on slick skin it falls, and on sticky skin the red magnet takes
-// it. Every drop is on a whole unit, so a code keeps it exactly.
-fn unsteady(skin: Skin) -> Scene {
-  drops = grooves.seats.map(seat => point(seat.x.round(), seat.y.round() - 60.0))
-  var unsteady = Scene { liquid: Liquid.at(drops) else panic("that's all the drops"), skin }
-  unsteady.magnets.lead(:red, point(250.0, 180.0))
-  unsteady
 }
 
 // Every drop and magnet that's on the page, as a link has them.
@@ -242,21 +231,4 @@ test "a cut skit can be copied, paused or taken over before its first moment has
 test "no order of presses breaks a page that has a skit" {
   set_time_limit(5m)
   open_at("/#{if each(false, true) { late_fall().0 } else { fall(:slick) }}").run_random_steps(60)
-}
-
-test "the line about a held pose moves nothing on the page, and covers none of the face" {
-  set_time_limit(120s)
-  tab = open_at(
-    "/#{Pose { scene: unsteady(:slick), caption: each("", "Wow. ".repeat(12)) }.code()}"
-  )
-  tab.resize(each(1280, 320), 800)
-  wait(100ms)
-  parts = [css(".stage"), css(".portrait"), css(".distances")]
-  places = parts.map(part => tab.bounding_box(part))
-  expect line_under(tab) == posed_line
-    and not tab.bounding_box(css("figcaption small")).overlaps(places[0])
-  expect not tab.overflows_horizontally(css("html"))
-
-  wake(tab)
-  expect line_under(tab) == "" and parts.map(part => tab.bounding_box(part)) == places
 }

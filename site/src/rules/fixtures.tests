@@ -2,10 +2,13 @@
 import codec
 import crc { crc32 }
 import ./cues { Cue }
+import ./forces { Skin }
+import ./grooves
+import ./liquid { Liquid }
 import ./magnets { Color }
 import ./scenes { Scene }
 import ./skits { Skit }
-import ./stage { point }
+import ./stage { Point, point }
 
 // The page's first version made this pose's code, with the caption "Où sont-ils?". Codes like it
 // are in people's albums and links, so it has to go on reading.
@@ -26,6 +29,20 @@ pub fn in_flight() -> Scene {
 
   scene
 }
+
+// Nothing holds this liquid up, so on slick skin it falls, and on sticky skin the red magnet takes
+// it. Every drop is on a whole unit, so a code keeps it exactly.
+pub fn unsteady(skin: Skin) -> Scene {
+  drops = grooves.seats.map(seat => point(seat.x.round(), seat.y.round() - 60.0))
+  var unsteady = Scene { liquid: Liquid.at(drops) else panic("that's all the drops"), skin }
+  unsteady.magnets.lead(:red, point(250.0, 180.0))
+  unsteady
+}
+
+// A magnet is put down at one point, and then dragged to another.
+pub data Move { color: Color, from: Point, to: Point, gap: Int }
+
+pub fn hold(color: Color, at: Point, gap: Int) -> Move { Move { color, from: at, to: at, gap } }
 
 // Hands that move the first few magnets, and change their distances, in every tick.
 pub fn juggling(tick: Int, count: Int) -> Scene {

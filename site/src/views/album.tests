@@ -1,9 +1,9 @@
 import random
 import test_tabs { BrowserTab, TestColor, css, open_blank_tab, wait }
 import ../helpers {
-  color_in_album_at, copied_code, cut_at, drag, gaps, held_line, is_liquid_at, line_under, mood,
-  open_at, open_page, open_posed, open_with_short_skit, open_with_skit, place_of, playing_line,
-  posed_line, recording_line, slider, timer, words,
+  color_in_album_at, copied_code, cut_at, drag, gaps, held_line, is_in_view, is_liquid_at,
+  line_under, mood, open_at, open_page, open_posed, open_with_short_skit, open_with_skit, place_of,
+  playing_line, posed_line, recording_line, slider, timer, words,
 }
 import ../rules/fixtures { sample_entry, sample_last_face, sample_pose, sample_skit }
 import ../rules/pose_links
@@ -238,11 +238,6 @@ test "a save keeps what the tab hadn't heard of, and sets aside an album that ca
   expect stored_captions(tab) == ["Two"] and tab.stored(:local, "poses.unread") == "torn"
 }
 
-fn is_in_view(tab: BrowserTab, target: Str) -> Bool {
-  box = tab.bounding_box(target)
-  box.y >= 0.0 and box.y + box.height <= 800.0
-}
-
 test "a skit is kept once beside an older pose, and choosing either shows it on a phone" {
   set_time_limit(5m)
   tab = open_with_skit()
@@ -469,26 +464,6 @@ test "a skit is deleted, brought back and refused as a pose is" {
   tab.click("Save skit")
   expect tab.is_visible("This browser wouldn't save the skit.") and tab.is_visible(unsaved_warning)
   expect not tab.is_visible("Skit saved.")
-}
-
-test "on a desktop, notices are in view, and off the picture, its words and the skit's buttons" {
-  set_time_limit(120s)
-  tab = open_with_short_skit()
-  tab.resize(1280, 800)
-  for button in ["Copy link", "Save pose", "Save skit"] { tab.click(button) }
-
-  for scroll in [-2000.0, 2000.0] {
-    tab.scroll_by(css(".stage"), 0.0, scroll)
-    wait(300ms)
-    notices = tab.bounding_boxes(css(".toast"))
-    expect notices.size == 3 and is_in_view(tab, css(".toasts"))
-    for part in tab.bounding_boxes(css(".portrait, .transport, .ways, .album")) {
-      expect not notices.any(notice => notice.overlaps(part))
-    }
-  }
-
-  drag(tab, "Yellow magnet", 200, 600)
-  expect place_of(tab, "Yellow magnet") == (200, 600) and tab.count(css(".toast")) == 3
 }
 
 test "the face and its controls stay in view beside a long album" {

@@ -1,10 +1,40 @@
 import random
 import test_tabs { BrowserTab, wait }
-import ../helpers { copied_code, held_line, line_under, open_at, playing_line, words }
+import ../helpers {
+  copied_code, held_line, hides_caption, line_under, open_at, open_with_skit, playing_line, timer,
+  words,
+}
 import ../rules/fixtures { idle_for }
 import ../rules/skit_codes { Captioned }
 
 with test_tabs
+
+test "the Caption box hides its words while a skit plays, unless it has the focus" {
+  set_time_limit(5m)
+  tab = open_with_skit(dead_air: 2s)
+  tab.type("Caption", "Mine.")
+  tab.click("Play")
+  wait(1s)
+  tab.click("Save pose")
+  expect hides_caption(tab) and tab.is_visible("Restore Deadpan: Mine.")
+
+  wait(1s)
+  tab.click("Caption")
+  expect tab.value("Caption") == "Mine." and not hides_caption(tab)
+  tab.press("!")
+  wait(500ms)
+  expect tab.value("Caption") == "Mine.!" and line_under(tab) == playing_line
+  expect timer(tab) == "2.5 / 10 s"
+  tab.press("tab")
+  expect hides_caption(tab)
+
+  // Tab selects the words, as in any box.
+  tab.press("shift+tab")
+  tab.press("o")
+  tab.press("tab")
+  tab.click(each("Pause", "Red magnet"))
+  expect tab.value("Caption") == "o" and words(tab) == "o" and not hides_caption(tab)
+}
 
 // The page with a paused skit of 4 s, whose caption "mine" has had " too" typed after it.
 fn open_with_edit() -> BrowserTab {

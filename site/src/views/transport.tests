@@ -1,8 +1,8 @@
 import test_tabs { BrowserTab, css, wait }
 import ../helpers {
-  copied_code, counts, cut_at, gaps, held_line, hides_caption, is_liquid_at, line_under, mood,
-  open_at, open_page, open_with_short_skit, open_with_skit, place_of, playing_line, posed_line,
-  recording_line, slider, timer, words,
+  copied_code, counts, cut_at, gaps, held_line, is_liquid_at, line_under, mood, open_at, open_page,
+  open_with_short_skit, open_with_skit, place_of, playing_line, posed_line, recording_line, slider,
+  timer, words,
 }
 import ../rules/fixtures { in_flight }
 import ../rules/pose_links
@@ -96,33 +96,6 @@ test "Pause holds the moment and shows the caption, and Play goes on from there"
   expect words(tab) == "Go on."
   wait(50ms)
   expect words(tab) == "Hm." and line_under(tab) == held_line
-}
-
-test "the Caption box hides its words while a skit plays, unless it has the focus" {
-  set_time_limit(5m)
-  tab = open_with_skit(dead_air: 2s)
-  tab.type("Caption", "Mine.")
-  tab.click("Play")
-  wait(1s)
-  tab.click("Save pose")
-  expect hides_caption(tab) and tab.is_visible("Restore Deadpan: Mine.")
-
-  wait(1s)
-  tab.click("Caption")
-  expect tab.value("Caption") == "Mine." and not hides_caption(tab)
-  tab.press("!")
-  wait(500ms)
-  expect tab.value("Caption") == "Mine.!" and line_under(tab) == playing_line
-  expect timer(tab) == "2.5 / 10 s"
-  tab.press("tab")
-  expect hides_caption(tab)
-
-  // Tab selects the words, as in any box.
-  tab.press("shift+tab")
-  tab.press("o")
-  tab.press("tab")
-  tab.click(each("Pause", "Red magnet"))
-  expect tab.value("Caption") == "o" and words(tab) == "o" and not hides_caption(tab)
 }
 
 test "a skit keeps time, and has the same moments, at any frame rate" {
@@ -432,18 +405,4 @@ test "the controls are in view with the whole face, and nothing moves as they ch
     wait(100ms)
     expect tab.is_disabled(button) and parts.map(part => tab.bounding_box(part)) == places
   }
-}
-
-test "on a page that's scrolled to its end, a long caption's arrival doesn't move the face" {
-  set_time_limit(120s)
-  tab = open_with_short_skit()
-  tab.type("Caption", "W".repeat(60))
-  tab.click("Save skit")
-  tab.click("Play")
-  tab.scroll_by(css(".census"), 0.0, 2000.0)
-  wait(300ms)
-  place = tab.bounding_box(css(".stage"))
-  expect line_under(tab) == playing_line
-  wait(1s)
-  expect line_under(tab) == held_line and tab.bounding_box(css(".stage")) == place
 }
