@@ -3,6 +3,7 @@ import test_tabs { BrowserTab, TestColor, css, open_blank_tab, wait }
 import ./rules/grooves
 import ./rules/head { Zone }
 import ./rules/liquid { Liquid }
+import ./rules/pose_links
 import ./rules/poses { Pose }
 import ./rules/scenes { Scene }
 import ./rules/stage { Point }
@@ -17,6 +18,17 @@ pub fn open_at(address: Str, browser: Str = "tab") -> BrowserTab {
   wait(200ms)
   tab
 }
+
+// The page just as a link opens, before any frame has passed.
+pub fn open_fresh(code: Str, browser: Str = "tab") -> BrowserTab {
+  tab = open_blank_tab(browser: browser)
+  tab.set_frame_rate(10)
+  tab.visit("/#{code}")
+  tab
+}
+
+// The link of a straight face, with every magnet in its corner.
+pub fn straight_link(caption: Str) -> Text { pose_links.of(Pose { scene: Scene {}, caption }) }
 
 // The page with a straight face, and every magnet in its corner.
 pub fn open_page() -> BrowserTab {

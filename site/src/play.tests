@@ -1,10 +1,10 @@
 import test_tabs { BrowserTab, css, wait }
 import ./helpers {
-  brows, copied_code, counts, drag, is_eye_white_at, line_under, mood, move_pointer, open_at,
-  open_page, posed_line, slider, timer, wake,
+  brows, copied_code, counts, drag, gaps, is_eye_white_at, line_under, mood, move_pointer, open_at,
+  open_fresh, open_page, playing_line, posed_line, slider, straight_link, timer, wake,
 }
 import ./rules/cues { Cue }
-import ./rules/fixtures { unsteady }
+import ./rules/fixtures { idle_code, unsteady }
 import ./rules/pose_links
 import ./rules/reels { Reel }
 import ./rules/skit_codes { Captioned }
@@ -149,6 +149,20 @@ test "each kind of touch wakes a pose, which flows on from where it stood" {
   expect line_under(tab) == ""
 }
 
+test "a shortcut on a magnet doesn't wake a pose, and a key that's held down lowers it only once" {
+  link = straight_link("")
+  tab = open_at("/#{link}")
+  tab.press_in("Red magnet", "ctrl+right")
+  wait(200ms)
+  expect copied_code(tab) == link and line_under(tab) == posed_line
+
+  tab.focus("Red magnet")
+  tab.key_down("space")
+  tab.key_repeat("space")
+  tab.key_up("space")
+  expect line_under(tab) == "" and gaps(tab) == ["20 mm", "100 mm", "100 mm", "100 mm"]
+}
+
 // A second in which nothing is touched, while the brows fall.
 fn fall(skin: Skin) -> Text {
   var falling = Skit(unsteady(skin))
@@ -226,6 +240,16 @@ test "a cut skit can be copied, paused or taken over before its first moment has
   }
 
   expect copied_code(tab) == moments[0] and tab.is_enabled("Play") == (button == "Pause")
+}
+
+test "Pause and then Play don't wait out the rest of a skit's opening second" {
+  tab = open_fresh(idle_code(""))
+  wait(300ms)
+  expect timer(tab) == "0.0 / 4 s" and line_under(tab) == playing_line
+  tab.click("Pause")
+  tab.click("Play")
+  wait(500ms)
+  expect timer(tab) == "0.5 / 4 s"
 }
 
 test "no order of presses breaks a page that has a skit" {

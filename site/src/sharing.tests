@@ -1,12 +1,13 @@
+import codec
+import crc { crc32 }
 import test_tabs { BrowserTab, TestColor, css, open_blank_tab, wait }
 import ./helpers {
   code_in_clipboard, color_at, copied_code, counts, cut_at, drag, gaps, held_line, hides_caption,
   is_liquid_at, line_under, mood, open_at, open_page, open_with_short_skit, open_with_skit,
-  pixels_per_unit, place_of, playing_line, recording_line, slider, timer, total, words,
+  pixels_per_unit, place_of, playing_line, posed_line, recording_line, slider, timer, total, words,
 }
 import ./png_reading { Image }
-import ./rules/fixtures { forged, idle_for }
-import ./rules/skit_codes { Captioned }
+import ./rules/fixtures { forged, idle_code }
 
 with test_tabs
 
@@ -73,6 +74,25 @@ test "a pose's link that's cut short leaves the face, the caption, a recording a
   expect copied_code(tab, button: "Copy skit link") == skit
   tab.visit("/#{link}")
   expect tab.value("Caption") == caption and mood(tab) == "Deadpan" and tab.is_disabled("Stop")
+}
+
+test "a forged pose's gaps are brought into range, and a forged skit with any of them is refused" {
+  set_time_limit(120s)
+  bad_gaps: List<u8> = [0, 9, 101, 255]
+  code = codec.base64_url(
+    [u8(1), 0] + bad_gaps.flat_map(gap => [u8(100), 100, 100, gap]) + List.filled(1800, u8(100))
+  )
+  tab = open_at("/#pose.{code}.{crc32(0, code).hex(8)}")
+  expect line_under(tab) == posed_line and gaps(tab) == ["10 mm", "10 mm", "100 mm", "100 mm"]
+
+  for gap in bad_gaps {
+    tab.visit("/#{forged(1, [1, 50, 50, 50, gap])}")
+    expect tab.is_visible("That link's skit couldn't be read.") and line_under(tab) == posed_line
+    tab.click("Dismiss")
+  }
+
+  tab.visit("/#{forged(1, [1, 50, 50, 50, 10])}")
+  expect line_under(tab) == playing_line
 }
 
 // The code of a 5 s skit in which a brow is torn off, and of its last moment.
@@ -226,7 +246,7 @@ type Haste = waiting | copying | playing | touching
 test "a moment that's asked for before it's been worked out is found, and the page goes on" {
   set_time_limit(5m)
   tab = open_page()
-  tab.visit("/#{Captioned { skit: idle_for(240), caption: "" }.code()}")
+  tab.visit("/#{idle_code("")}")
   tab.type(slider, "3")
   expect line_under(tab) == "Finding that moment…" and timer(tab) == "3.0 / 4 s"
   expect tab.is_disabled("Start here") and tab.is_disabled("End here")

@@ -7,7 +7,8 @@ import { join } from "node:path";
 import { setTimeout as sleep } from "node:timers/promises";
 
 export const samplePose = readFileSync("site/src/rules/sample_pose.txt", "utf8");
-export const sampleSkit = readFileSync("site/src/rules/sample_skit.txt", "utf8").split("~")[1];
+export const sampleEntry = readFileSync("site/src/rules/sample_skit.txt", "utf8");
+export const sampleSkit = sampleEntry.split("~")[1];
 
 // Runs `steps` with a fresh browser, and then closes it.
 export async function withBrowser(flags, steps) {

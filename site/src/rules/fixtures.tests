@@ -7,6 +7,7 @@ import ./grooves
 import ./liquid { Liquid }
 import ./magnets { Color }
 import ./scenes { Scene }
+import ./skit_codes { Captioned }
 import ./skits { Skit }
 import ./stage { Point, point }
 
@@ -62,6 +63,9 @@ pub fn idle_for(ticks: Int) -> Skit {
 
   skit
 }
+
+// The code of a skit of 4 s in which nothing is touched.
+pub fn idle_code(caption: Str) -> Text { Captioned { skit: idle_for(240), caption }.code() }
 
 // A skit's code with a good checksum, in which every byte of the liquid and the magnets is
 // `filler`.

@@ -2,10 +2,10 @@ import random
 import test_tabs { BrowserTab, TestColor, css, open_blank_tab, wait }
 import ../helpers {
   color_in_album_at, copied_code, cut_at, drag, gaps, held_line, is_in_view, is_liquid_at,
-  line_under, mood, open_at, open_page, open_posed, open_with_short_skit, open_with_skit, place_of,
-  playing_line, posed_line, recording_line, slider, timer, words,
+  line_under, mood, open_at, open_fresh, open_page, open_posed, open_with_short_skit,
+  open_with_skit, place_of, playing_line, posed_line, recording_line, slider, timer, words,
 }
-import ../rules/fixtures { sample_entry, sample_last_face, sample_pose, sample_skit }
+import ../rules/fixtures { idle_code, sample_entry, sample_last_face, sample_pose, sample_skit }
 import ../rules/pose_links
 import ../rules/stage { point }
 
@@ -331,21 +331,13 @@ test "a friend's skit is kept though the tab is closed straight after Save skit"
   expect line_under(tab) == held_line and copied_code(tab) == last
 }
 
-// A page on which the sample skit has just been opened, so that its end hasn't been worked out.
-fn open_unwatched() -> BrowserTab {
-  tab = open_blank_tab()
-  tab.set_frame_rate(10)
-  tab.visit("/#{sample_skit}")
-  tab
-}
-
 fn stored_entries(tab: BrowserTab) -> List<Text> {
   json.try_decode<Kept>(tab.stored(:local, "poses") else "\{}")?.codes else panic("it's unreadable")
 }
 
 test "a skit is stored at once and only once, and its last face joins it in its place" {
   set_time_limit(120s)
-  tab = open_unwatched()
+  tab = open_fresh(sample_skit)
   for _ in 0..2 { tab.click("Save skit") }
 
   expect stored_entries(tab) == [sample_skit] and tab.is_visible("Skit saved.")
@@ -367,7 +359,7 @@ test "a skit is stored at once and only once, and its last face joins it in its 
 
 test "a skit that's deleted before its face is found stays deleted, unless that's undone" {
   set_time_limit(120s)
-  tab = open_unwatched()
+  tab = open_fresh(sample_skit)
   tab.click("Save skit")
   expect blank_pictures(tab) == 1
   if each(false, true) {
@@ -386,7 +378,7 @@ test "a skit that's deleted before its face is found stays deleted, unless that'
 
 test "a skit that's cut and saved just before a reload gets its face and his remark" {
   set_time_limit(120s)
-  tab = open_unwatched()
+  tab = open_fresh(sample_skit)
   tab.type("Caption", "")
   tab.type(slider, "0.5")
   wait(10ms)
@@ -398,6 +390,22 @@ test "a skit that's cut and saved just before a reload gets its face and his rem
   wait(200ms)
   last = Pose.from_code(sample_last_face) else panic("it's unreadable")
   expect tab.is_visible("Play skit of 2.5 s, {last.mood().label}: {last.mood().remark}")
+}
+
+test "a skit that's saved under two captions before its face is found gets both pictures" {
+  set_time_limit(120s)
+  tab = open_fresh(idle_code("One"))
+  tab.click("Save skit")
+  tab.type("Caption", "Two")
+  tab.click("Save skit")
+  expect captions(tab) == ["Two", "One"] and lengths(tab) == ["Skit, 4 s", "Skit, 4 s"]
+  expect blank_pictures(tab) == 2
+  wait(2s)
+  expect captions(tab) == ["Two", "One"] and blank_pictures(tab) == 0
+
+  // No time passes here, so these faces come from the storage.
+  tab.reload()
+  expect captions(tab) == ["Two", "One"] and blank_pictures(tab) == 0
 }
 
 test "a face that there's no room to store still shows, and a broken skit doesn't hold it up" {

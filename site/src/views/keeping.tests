@@ -1,10 +1,10 @@
 import random
-import test_tabs { BrowserTab, wait }
+import test_tabs { BrowserTab, css, wait }
 import ../helpers {
-  copied_code, held_line, hides_caption, line_under, open_at, open_with_skit, playing_line, timer,
-  words,
+  copied_code, held_line, hides_caption, line_under, open_at, open_fresh, open_with_skit,
+  playing_line, timer, words,
 }
-import ../rules/fixtures { idle_for }
+import ../rules/fixtures { idle_code }
 import ../rules/skit_codes { Captioned }
 
 with test_tabs
@@ -36,9 +36,19 @@ test "the Caption box hides its words while a skit plays, unless it has the focu
   expect tab.value("Caption") == "o" and words(tab) == "o" and not hides_caption(tab)
 }
 
+test "a skit with no caption hides nothing, and plays on when the address loses its code" {
+  tab = open_fresh(idle_code(""))
+  wait(1500ms)
+  expect line_under(tab) == playing_line and not hides_caption(tab)
+  tab.visit("/#")
+  wait(500ms)
+  expect tab.count(css(".toast")) == 0
+  expect line_under(tab) == playing_line and timer(tab) == "1.0 / 4 s"
+}
+
 // The page with a paused skit of 4 s, whose caption "mine" has had " too" typed after it.
 fn open_with_edit() -> BrowserTab {
-  tab = open_at("/#{Captioned { skit: idle_for(240), caption: "mine" }.code()}")
+  tab = open_at("/#{idle_code("mine")}")
   tab.set_frame_rate(10)
   tab.click("Pause")
   tab.press_in("Caption", "end")

@@ -1,8 +1,8 @@
 import test_tabs { BrowserTab, css, wait }
 import ../helpers {
-  copied_code, counts, cut_at, gaps, held_line, is_liquid_at, line_under, mood, open_at, open_page,
-  open_with_short_skit, open_with_skit, place_of, playing_line, posed_line, recording_line, slider,
-  timer, words,
+  copied_code, counts, cut_at, gaps, held_line, is_liquid_at, line_under, mood, open_at, open_fresh,
+  open_page, open_with_short_skit, open_with_skit, place_of, playing_line, posed_line,
+  recording_line, slider, straight_link, timer, words,
 }
 import ../rules/fixtures { in_flight }
 import ../rules/pose_links
@@ -138,6 +138,17 @@ test "the seconds count down, and a hidden tab's don't count, in recording or in
   tab.show()
   wait(1900ms)
   expect line_under(tab) == playing_line
+}
+
+test "a recording runs its 15 seconds on a page that had gone to rest, with nothing touched" {
+  set_time_limit(5m)
+  tab = open_page()
+  wait(30s)
+  tab.click("Record")
+  wait(14900ms)
+  expect timer(tab) == "1 s left"
+  wait(200ms)
+  expect timer(tab) == "15.0 / 15 s" and line_under(tab) == held_line
 }
 
 test "Record wakes a held pose, and restoring one drops the recording but not the skit" {
@@ -354,6 +365,20 @@ test "a skit is cut only at a held moment between its ends, and the focus then g
 }
 
 test "there's nothing to cut before there's a skit" { expect enabled_cuts(open_page()).is_empty() }
+
+test "a skit that's stopped before any frame counts as a tenth, and a friend gets just its pose" {
+  set_time_limit(120s)
+  link = straight_link("Hm.")
+  tab = open_at("/#{link}")
+  tab.click("Record")
+  tab.click("Stop")
+  expect timer(tab) == "0.1 / 0.1 s"
+  expect (buttons + cuts).filter(it => tab.is_enabled(it)) == ["Record", "Play"]
+
+  friend = open_fresh(copied_code(tab, button: "Copy skit link"), browser: "friend")
+  wait(2s)
+  expect line_under(friend) == held_line and words(friend) == "Hm." and copied_code(friend) == link
+}
 
 test "a moment that Pause holds between two tenths is the one that's cut at" {
   set_time_limit(120s)
