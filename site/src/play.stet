@@ -1,8 +1,8 @@
 // The scene that's on the page, and all that can change it.
-import ./rules/cues { ticks_per_second }
 import ./rules/forces { Skin }
 import ./rules/liquid { step_seconds }
 import ./rules/magnets { Color, Magnets }
+import ./rules/metronomes { Metronome }
 import ./rules/mood as moods
 import ./rules/poses { Pose }
 import ./rules/reading
@@ -39,7 +39,7 @@ pub var reel: Reel? = none
 var performance: Performance? = Performance(tricks.opening, Magnets())
 var watch = Watch(Scene {}.liquid.drops)
 var seconds_owed = 0.0
-var ticks_owed = 0.0
+var metronome = Metronome()
 
 // A scene that's held only has to be drawn once.
 var is_drawn = false
@@ -171,13 +171,13 @@ pub fn record() {
   blank = Reel(Skit(@scene))
   @scene = blank.scene
   @activity = :recording(blank)
-  @ticks_owed = 0.0
+  @metronome = Metronome()
   @watch.restart()
 }
 
 fn record_for(seconds: F64, in_hand: Color?) {
   continue_trick(seconds)
-  for _ in 0..ticks_in(seconds) { record_tick(in_hand) }
+  for _ in 0..@metronome.ticks_in(seconds) { record_tick(in_hand) }
 }
 
 fn record_tick(in_hand: Color?) {
@@ -188,14 +188,6 @@ fn record_tick(in_hand: Color?) {
   @scene.liquid = recorded.scene.liquid
   if recorded.has_taken_in(@scene) { @scene.magnets = recorded.scene.magnets }
   if recorded.skit.is_full() { stop() }
-}
-
-// A tick comes a little early, so that frames of about its length get one each.
-fn ticks_in(seconds: F64) -> Int {
-  @ticks_owed += seconds * ticks_per_second
-  whole = (@ticks_owed + 0.25).floor().to_int_clamped(low: 0)
-  @ticks_owed -= F64(whole)
-  whole
 }
 
 pub fn stop() {
@@ -209,10 +201,10 @@ pub fn stop() {
 pub fn open(opened: Captioned) {
   @reel = Reel(opened.skit)
   @caption = opened.caption
-  seek(opened.skit.first_tick, will_play: true)
 
   // Its first moment shows for a second, once it has been found.
-  @ticks_owed = -F64(ticks_per_second)
+  @metronome = Metronome(seconds_to_wait: 1.0)
+  approach(opened.skit.first_tick, true)
 }
 
 pub fn play() {
@@ -221,7 +213,7 @@ pub fn play() {
 }
 
 fn play_for(seconds: F64) {
-  ticks = ticks_in(seconds)
+  ticks = @metronome.ticks_in(seconds)
   some(played) = edit @reel else return
   for _ in 0..min(ticks, played.skit.ticks() - played.tick) { played.advance() }
 
@@ -244,7 +236,7 @@ pub fn cut(how: Cut) {
 }
 
 fn seek(tick: Int, will_play: Bool = false) {
-  @ticks_owed = 0.0
+  @metronome = Metronome()
   approach(tick, will_play)
 }
 
@@ -258,7 +250,7 @@ fn approach(tick: Int, will_play: Bool) {
 // A skit that's been opened is marked a tenth at a time, so that the page never stalls. That waits
 // while anything is moving, which needs the time more.
 live has_time_to_spare =
-  @activity is :paused | :seeking(_, _) or (@activity is :playing and @ticks_owed < -1.0)
+  @activity is :paused | :seeking(_, _) or (@activity is :playing and @metronome.is_waiting())
 
 task mark_reel {
   run while @has_time_to_spare and @reel is some(reel) and not reel.is_marked()
