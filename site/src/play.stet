@@ -6,11 +6,12 @@ import ./rules/metronomes { Metronome }
 import ./rules/mood as moods
 import ./rules/poses { Pose }
 import ./rules/reading
+import ./rules/recorders { Recorder }
 import ./rules/reels { Reel }
 import ./rules/scenes { Scene }
 import ./rules/settling { Watch }
 import ./rules/skit_codes { Captioned }
-import ./rules/skits { Cut, Skit }
+import ./rules/skits { Cut }
 import ./rules/stage { Point }
 import ./rules/tricks { Performance, Trick }
 
@@ -18,7 +19,7 @@ import ./rules/tricks { Performance, Trick }
 // skit that's paused, stays as it is until the player stirs it.
 pub type Activity =
   | flowing
-  | recording(Reel)
+  | recording(Recorder)
   | posing
   | playing
   | paused
@@ -153,7 +154,7 @@ pub fn pose() -> Pose {
   while @activity is :seeking(_, _) { mark_ahead() }
 
   // It's a moment of a recording too, though the magnets may be a tick ahead of that.
-  present = if @activity is :recording(recorded) { recorded.scene } else { @scene }
+  present = if @activity is :recording(recorder) { recorder.reel.scene } else { @scene }
   Pose { scene: present, caption: @caption }
 }
 
@@ -168,33 +169,23 @@ pub fn restore(saved: Pose) {
 
 // This leaves a trick to go on.
 pub fn record() {
-  blank = Reel(Skit(@scene))
-  @scene = blank.scene
-  @activity = :recording(blank)
-  @metronome = Metronome()
+  recorder = Recorder(@scene)
+  @scene = recorder.reel.scene
+  @activity = :recording(recorder)
   @watch.restart()
 }
 
 fn record_for(seconds: F64, in_hand: Color?) {
   continue_trick(seconds)
-  for _ in 0..@metronome.ticks_in(seconds) { record_tick(in_hand) }
-}
+  :recording(recorder) = edit @activity else return
+  for _ in 0..recorder.ticks_in(seconds) { recorder.record_tick(edit @scene, in_hand) }
 
-fn record_tick(in_hand: Color?) {
-  :recording(recorded) = edit @activity else return
-  recorded.record(@scene, in_hand)
-
-  // A move that had no room in this tick has to be kept for the next.
-  @scene.liquid = recorded.scene.liquid
-  if recorded.has_taken_in(@scene) { @scene.magnets = recorded.scene.magnets }
-  if recorded.skit.is_full() { stop() }
+  if recorder.ticks_left() == 0 { stop() }
 }
 
 pub fn stop() {
-  :recording(recorded) = @activity else return
-  var finished = recorded
-  finished.catch_up(@scene)
-  @reel = finished
+  :recording(recorder) = @activity else return
+  @reel = recorder.finished_reel(@scene)
   show_skit(:paused)
 }
 

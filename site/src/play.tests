@@ -165,7 +165,7 @@ test "a shortcut on a magnet doesn't wake a pose, and a key that's held down low
 
 // A second in which nothing is touched, while the brows fall.
 fn fall(skin: Skin) -> Text {
-  var falling = Skit(unsteady(skin))
+  var falling = skits.Skit(unsteady(skin))
   for _ in 0..60 { falling.add(Cue { skin, held: none }) }
 
   Captioned { skit: falling, caption: "" }.code()

@@ -3,7 +3,7 @@ import browser
 import icons { Icon }
 import ../play
 import ../rules/cues { ticks_per_second }
-import ../rules/skits { Cut, in_seconds, most_ticks }
+import ../rules/skits { Cut, in_seconds }
 
 live can_play = play.reel is not none and not play.is_recording
 
@@ -56,8 +56,8 @@ view Timeline() {
     />
     <CutButton how={:start_here} label="Start here"/>
     <span role="timer" class.recording={play.is_recording}>
-      if play.activity is :recording(recorded) {
-        "{(most_ticks - recorded.tick).ceil_div(ticks_per_second)} s left"
+      if play.activity is :recording(recorder) {
+        "{recorder.ticks_left().ceil_div(ticks_per_second)} s left"
       } else if play.reel is none {
         "No skit yet"
       } else {
