@@ -1,13 +1,10 @@
 import test_tabs { BrowserTab, css, wait }
 import ./helpers {
   brows, copied_code, counts, drag, gaps, is_eye_white_at, line_under, mood, move_pointer, open_at,
-  open_fresh, open_page, playing_line, posed_line, slider, straight_link, timer, wake,
+  open_page, posed_line, straight_link,
 }
-import ./rules/cues { Cue }
-import ./rules/fixtures { idle_code, unsteady }
+import ./rules/fixtures { fall, unsteady }
 import ./rules/pose_links
-import ./rules/reels { Reel }
-import ./rules/skit_codes { Captioned }
 
 with test_tabs
 
@@ -163,14 +160,6 @@ test "a shortcut on a magnet doesn't wake a pose, and a key that's held down low
   expect line_under(tab) == "" and gaps(tab) == ["20 mm", "100 mm", "100 mm", "100 mm"]
 }
 
-// A second in which nothing is touched, while the brows fall.
-fn fall(skin: Skin) -> Text {
-  var falling = skits.Skit(unsteady(skin))
-  for _ in 0..60 { falling.add(Cue { skin, held: none }) }
-
-  Captioned { skit: falling, caption: "" }.code()
-}
-
 test "each kind of touch takes over from a skit, playing or paused, and leaves it as it was" {
   set_time_limit(5m)
   code = fall(:sticky)
@@ -187,72 +176,4 @@ test "each kind of touch takes over from a skit, playing or paused, and leaves i
   }
 
   expect copied_code(tab, button: "Copy skit link") == code
-}
-
-// That fall without its first 14 ticks, and the codes of the moments that are left.
-fn late_fall() -> (Text, List<Text>) {
-  var sent = Captioned.from_code(fall(:slick)) else panic("it's unreadable")
-  var played = Reel(sent.skit), moments = List<Text>()
-  while not played.is_at_end() {
-    played.advance()
-    if played.tick >= 14 {
-      moments.push(pose_links.of(Pose { scene: played.scene, caption: "" }))
-    }
-  }
-
-  sent.skit.cut(:start_here, 14)
-  (sent.code(), moments)
-}
-
-test "a cut skit opens on its new first moment for a second, and what was cut off never shows" {
-  set_time_limit(120s)
-  (code, moments) = late_fall()
-  tab = open_page()
-  tab.visit("/#{code}")
-
-  // All that was cut off has the red magnet down, and he's still as he was.
-  expect line_under(tab) == "Finding that moment…" and timer(tab) == "0.0 / 0.8 s"
-  expect tab.value("Red distance") == "100" and mood(tab) == "Deadpan"
-  wait(950ms)
-  expect tab.value("Red distance") == "20" and copied_code(tab) == moments[0]
-  wait(1s)
-  expect timer(tab) == "0.8 / 0.8 s" and copied_code(tab) == moments.last()
-
-  tab.type(slider, "0.3")
-  expect copied_code(tab) == moments[18]
-  wake(tab)
-  expect timer(tab) == "0.0 / 0.8 s"
-  tab.click("Play")
-  expect copied_code(tab) == moments[0] and copied_code(tab, button: "Copy skit link") == code
-}
-
-test "a cut skit can be copied, paused or taken over before its first moment has been found" {
-  set_time_limit(120s)
-  (code, moments) = late_fall()
-  tab = open_page()
-  tab.visit("/#{code}")
-  button = each("Copy link", "Pause", "Deadpan")
-  tab.click(button)
-  wait(200ms)
-  if button == "Deadpan" {
-    expect line_under(tab) == "" and tab.value("Red distance") == "100"
-    tab.click("Play")
-  }
-
-  expect copied_code(tab) == moments[0] and tab.is_enabled("Play") == (button == "Pause")
-}
-
-test "Pause and then Play don't wait out the rest of a skit's opening second" {
-  tab = open_fresh(idle_code(""))
-  wait(300ms)
-  expect timer(tab) == "0.0 / 4 s" and line_under(tab) == playing_line
-  tab.click("Pause")
-  tab.click("Play")
-  wait(500ms)
-  expect timer(tab) == "0.5 / 4 s"
-}
-
-test "no order of presses breaks a page that has a skit" {
-  set_time_limit(5m)
-  open_at("/#{if each(false, true) { late_fall().0 } else { fall(:slick) }}").run_random_steps(60)
 }

@@ -3,6 +3,7 @@ import browser
 import widgets/toasts
 import ./paint/photo
 import ./play
+import ./playback
 import ./rules/pose_links
 import ./rules/skit_codes { Captioned }
 
@@ -21,7 +22,7 @@ pub fn copy_link() {
 }
 
 pub fn copy_skit_link() {
-  if play.skit() is some(skit) {
+  if playback.skit() is some(skit) {
     copy_address(skit.code(), "Link copied. It plays your skit.")
   }
 }
@@ -43,12 +44,13 @@ pub fn open_link(code: Str) {
   claim if pose_links.read(code) is none and Captioned.from_code(code) is none {
     play.stir never called
       and play.set_caption never called
+      and play.show never called
       and play.restore never called
-      and play.open never called
+      and playback.open never called
   }
 
   if pose_links.read(code) is some(pose) { return play.restore(pose) }
-  if Captioned.from_code(code) is some(skit) { return play.open(skit) }
+  if Captioned.from_code(code) is some(skit) { return playback.open(skit) }
   if not code.is_empty() {
     kind = if code.starts_with(skit_codes.prefix) { "skit" } else { "pose" }
     toasts.show("That link's {kind} couldn't be read.", kind: :warning)

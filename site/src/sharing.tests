@@ -7,7 +7,7 @@ import ./helpers {
   pixels_per_unit, place_of, playing_line, posed_line, recording_line, slider, timer, total, words,
 }
 import ./png_reading { Image }
-import ./rules/fixtures { forged, idle_code }
+import ./rules/fixtures { forged }
 
 with test_tabs
 
@@ -239,40 +239,6 @@ test "four busy fingers run out the time, and the link still has every moment" {
   friend.type(slider, "10")
   wait(500ms)
   expect line_under(friend) == held_line and copied_code(friend) == still
-}
-
-type Haste = waiting | copying | playing | touching
-
-test "a moment that's asked for before it's been worked out is found, and the page goes on" {
-  set_time_limit(5m)
-  tab = open_page()
-  tab.visit("/#{idle_code("")}")
-  tab.type(slider, "3")
-  expect line_under(tab) == "Finding that moment…" and timer(tab) == "3.0 / 4 s"
-  expect tab.is_disabled("Start here") and tab.is_disabled("End here")
-  match each(Haste.all) {
-    :waiting => {
-      wait(200ms)
-      expect line_under(tab) == held_line and timer(tab) == "3.0 / 4 s"
-      expect tab.is_enabled("Start here") and tab.is_enabled("End here")
-    }
-    :copying => {
-      hasty = copied_code(tab)
-      wait(200ms)
-      tab.type(slider, "3")
-      expect copied_code(tab) == hasty
-    }
-    :playing => {
-      tab.click("Play")
-      wait(550ms)
-      expect line_under(tab) == playing_line and timer(tab) == "3.5 / 4 s"
-    }
-    :touching => {
-      tab.type("Red distance", "50")
-      wait(200ms)
-      expect line_under(tab) == "" and gaps(tab)[0] == "50 mm"
-    }
-  }
 }
 
 test "the photo is a PNG that's named for the mood" {

@@ -67,6 +67,14 @@ pub fn idle_for(ticks: Int) -> Skit {
 // The code of a skit of 4 s in which nothing is touched.
 pub fn idle_code(caption: Str) -> Text { Captioned { skit: idle_for(240), caption }.code() }
 
+// The code of a second in which nothing is touched, while the brows fall.
+pub fn fall(skin: Skin) -> Text {
+  var falling = Skit(unsteady(skin))
+  for _ in 0..60 { falling.add(Cue { skin, held: none }) }
+
+  Captioned { skit: falling, caption: "" }.code()
+}
+
 // A skit's code with a good checksum, in which every byte of the liquid and the magnets is
 // `filler`.
 pub fn forged(count: u16, script: [u8], filler: u8 = 100, its_version: u8 = 1) -> Text {

@@ -6,6 +6,7 @@ import storage
 import widgets/toasts
 import ../paint/portrait
 import ../play
+import ../playback
 import ../rules/album_entries { code_in, codes_in, entry_for, faces_in, is_skit }
 import ../rules/albums
 import ../rules/poses { Pose }
@@ -54,9 +55,9 @@ pub fn save() {
 }
 
 pub fn save_skit() {
-  claim if old play.reel is not none { store called }
+  claim if old playback.reel is not none { store called }
 
-  reel = play.reel else return
+  reel = playback.reel else return
   code = Captioned { skit: reel.skit, caption: play.caption }.code()
   if reel.is_marked() { @last_faces[code] = last_face_of(reel, play.caption) }
   if put_at(0, code) { toasts.show("Skit saved.", kind: :success, duration: 2s) }
@@ -160,7 +161,7 @@ fn Entry.words(self) -> Text {
 
 fn choose(entry: Entry) {
   if entry.skit is some(skit) {
-    play.open(skit)
+    playback.open(skit)
   } else if entry.pose is some(pose) {
     play.restore(pose)
   }

@@ -1,6 +1,7 @@
 // The ways to keep a pose or a skit.
 import icons { Icon }
 import ../play
+import ../playback
 import ../rules/poses { longest_caption }
 import ../sharing
 import ./album { Album }
@@ -17,10 +18,10 @@ pub view Keeping() {
       <button on.click={sharing.copy_link()}><Icon name={icons.link}/>"Copy link"</button>
     </div>
     <div class="ways">
-      <button disabled={play.reel is none} on.click={album.save_skit()}>
+      <button disabled={playback.reel is none} on.click={album.save_skit()}>
         <Icon name={icons.film}/>"Save skit"
       </button>
-      <button disabled={play.reel is none} on.click={sharing.copy_skit_link()}>
+      <button disabled={playback.reel is none} on.click={sharing.copy_skit_link()}>
         <Icon name={icons.link}/>"Copy skit link"
       </button>
     </div>

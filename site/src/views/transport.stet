@@ -2,10 +2,11 @@
 import browser
 import icons { Icon }
 import ../play
+import ../playback
 import ../rules/cues { ticks_per_second }
 import ../rules/skits { Cut, in_seconds }
 
-live can_play = play.reel is not none and not play.is_recording
+live can_play = playback.reel is not none and not play.is_recording
 
 // A button that has done its job is disabled, so its focus goes to the one that's wanted next.
 task pass_focus_on {
@@ -26,10 +27,10 @@ pub view Transport() {
     <button id="stop" disabled={not play.is_recording} on.click={play.stop()}>
       <Icon name={icons.square}/>"Stop"
     </button>
-    <button id="play" disabled={not @can_play or play.is_playing} on.click={play.play()}>
+    <button id="play" disabled={not @can_play or play.is_playing} on.click={playback.start()}>
       <Icon name={icons.play}/>"Play"
     </button>
-    <button id="pause" disabled={not play.is_playing} on.click={play.pause()}>
+    <button id="pause" disabled={not play.is_playing} on.click={playback.pause()}>
       <Icon name={icons.pause}/>"Pause"
     </button>
     <Timeline/>
@@ -37,31 +38,31 @@ pub view Transport() {
 }
 
 view Timeline() {
-  live tenths = play.reel.map(reel => reel.skit.tenths()) else 0
+  live tenths = playback.reel.map(reel => reel.skit.tenths()) else 0
 
   // A press that leaves the slider where it is sends no input, but still asks for that moment.
   <div class="timeline">
     <input
       type="range"
       aria-label="Moment in the skit"
-      aria-valuetext="{in_seconds(play.place)} of {in_seconds(@tenths)}"
+      aria-valuetext="{in_seconds(playback.place)} of {in_seconds(@tenths)}"
       disabled={not @can_play}
       min="0"
       max={F64(@tenths) / 10.0}
       step="0.1"
-      value={F64(play.place) / 10.0}
-      on.input={play.hold_at((value * 10.0).round().to_int_clamped(low: 0))}
-      on.click={play.hold_at(play.place)}
-      on.keydown={if is_for_slider(event) { play.hold_at(play.place) }}
+      value={F64(playback.place) / 10.0}
+      on.input={playback.hold_at((value * 10.0).round().to_int_clamped(low: 0))}
+      on.click={playback.hold_at(playback.place)}
+      on.keydown={if is_for_slider(event) { playback.hold_at(playback.place) }}
     />
     <CutButton how={:start_here} label="Start here"/>
     <span role="timer" class.recording={play.is_recording}>
       if play.activity is :recording(recorder) {
         "{recorder.ticks_left().ceil_div(ticks_per_second)} s left"
-      } else if play.reel is none {
+      } else if playback.reel is none {
         "No skit yet"
       } else {
-        "{(F64(play.place) / 10.0).to_fixed(1)} / {in_seconds(@tenths)}"
+        "{(F64(playback.place) / 10.0).to_fixed(1)} / {in_seconds(@tenths)}"
       }
     </span>
     <CutButton how={:end_here} label="End here"/>
@@ -71,9 +72,9 @@ view Timeline() {
 view CutButton(how: Cut, label: Str) {
   <button
     class="small"
-    disabled={not play.can_cut(how)}
+    disabled={not playback.can_cut(how)}
     on.click={
-      play.cut(how)
+      playback.cut(how)
       Window.focus("play")
     }
   >
