@@ -1,8 +1,8 @@
 // A skit's time passes in ticks, and a cue says what the player did in one of them.
 import ./forces { Skin }
 import ./liquid
-import ./magnets { Color, Gap, Magnet, Magnets }
-import ./poses
+import ./magnets { Color, Magnet, Magnets }
+import ./packing { magnet_size, pack_magnet, unpack_magnet_exact }
 import ./scenes { Scene }
 
 pub const ticks_per_second = 60
@@ -28,11 +28,11 @@ pub fn Cue.between(were: Magnets, hands: Scene, held: Color?) -> Cue {
 pub fn Cue.size(self) -> Int {
   claim 1 <= result <= 17
 
-  1 + 4 * @moves.count(move => move is not none)
+  1 + magnet_size * @moves.count(move => move is not none)
 }
 
 // In a code, a cue's first byte has a bit for each magnet that moves, one for sticky skin, and then
-// the held magnet's number, counting from 1. A point and a gap follow for each move.
+// the held magnet's number, counting from 1. Each magnet that moves then follows.
 const sticky_bit = 4
 const held_shift = 5
 
@@ -44,8 +44,7 @@ pub fn Cue.bytes(self) -> List<u8> {
   for index, move in @moves {
     magnet = move else continue
     head += 1 << index
-    places.extend(poses.packed(magnet.spot))
-    places.push(u8(magnet.gap))
+    places.extend(pack_magnet(magnet))
   }
 
   [u8(head)] + places
@@ -61,9 +60,7 @@ pub fn Cue.read(bytes: [u8]) -> Cue? {
 
   for index in 0..4 {
     if (head >> index) % 2 == 0 { continue }
-    at = cue.size()
-    gap = try Gap.of(try bytes.get(at + 3))
-    cue.moves[index] = Magnet { spot: poses.unpacked(bytes[at..]), gap }
+    cue.moves[index] = try unpack_magnet_exact(bytes[cue.size()..])
   }
 
   cue

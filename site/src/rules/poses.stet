@@ -1,11 +1,14 @@
 // A pose is a scene and a caption. It's saved and shared as a code, which is safe in a link.
 //
-// The code is the base64 of these bytes: a version, the skin, a point and a gap for each magnet, a
-// point for each drop, and the caption. A point is two 12-bit counts of quarter units.
+// The code is the base64 of these bytes: a version, the skin, each magnet, a point for each drop,
+// and the caption. packing.stet says how a magnet and a point are written.
 import codec
 import ./liquid { Liquid, drop_count }
 import ./magnets { Color, Magnets }
 import ./mood as moods { Mood }
+import ./packing {
+  magnet_size, pack_magnet, pack_point, point_size, unpack_magnet_clamped, unpack_point,
+}
 import ./reading
 import ./scenes { Scene }
 import ./stage { Point, point }
@@ -17,8 +20,8 @@ const most_caption_bytes = 4 * longest_caption
 
 const version = 1
 const magnets_start = 2
-const drops_start = magnets_start + 4 * 4
-const caption_start = drops_start + 3 * drop_count
+const drops_start = magnets_start + magnet_size * 4
+const caption_start = drops_start + point_size * drop_count
 
 pub fn Pose.mood(self) -> Mood { moods.of(reading.of(@scene.liquid.drops)) }
 
@@ -35,15 +38,13 @@ pub fn Pose.code(self) -> Text {
   claim result.size <= 2744
 
   var bytes: List<u8> = [version, if @scene.skin == :sticky { 1 } else { 0 }]
-  for magnet in @scene.magnets.all {
-    bytes.extend(packed(magnet.spot))
-    bytes.push(u8(magnet.gap))
-  }
+  for magnet in @scene.magnets.all { bytes.extend(pack_magnet(magnet)) }
 
   for done, drop in @scene.liquid.drops {
-    invariant bytes.size == drops_start + 3 * done and has_drops(bytes, @scene.liquid.drops[..done])
+    invariant bytes.size == drops_start + point_size * done
+      and has_drops(bytes, @scene.liquid.drops[..done])
 
-    bytes.extend(packed(drop))
+    bytes.extend(pack_point(drop))
   }
 
   bytes.extend(@caption.first_bytes(most_caption_bytes))
@@ -51,18 +52,22 @@ pub fn Pose.code(self) -> Text {
 }
 
 spec fn has_drops(bytes: [u8], drops: [Point]) -> Bool {
-  bytes.size >= drops_start + 3 * drops.size and every i in 0..drops.size {
-    identical(unpacked(bytes[drops_start + 3 * i..]), stage.snapped(drops[i]))
+  bytes.size >= drops_start + point_size * drops.size and every i in 0..drops.size {
+    identical(unpack_point(bytes[drops_start + point_size * i..]), stage.snapped(drops[i]))
   }
 }
 
 // Anyone can write a code, so this trusts nothing in it.
 pub fn Pose.from_code(code: Str) -> Pose? {
+  // The proof that a whole link reads as its code does needs this.
+  claim never panics
+
   bytes = try codec.from_base64_exact(code, codec.base64_url_safe)
   if not (0 <= bytes.size - caption_start <= most_caption_bytes) { return none }
   if bytes[0] != version { return none }
+  drops = List.filled_by(drop_count, i => unpack_point(bytes[drops_start + point_size * i..]))
   scene = Scene {
-    liquid: try Liquid.at(List.filled_by(drop_count, i => unpacked(bytes[drops_start + 3 * i..]))),
+    liquid: try Liquid.at(drops),
     magnets: magnets_in(bytes[magnets_start..]),
     skin: if bytes[1] == 1 { :sticky } else { :slick },
   }
@@ -73,21 +78,10 @@ pub fn Pose.from_code(code: Str) -> Pose? {
 fn magnets_in(bytes: [u8]) -> Magnets {
   var found = Magnets()
   for index, color in Color.all {
-    found.move(color, unpacked(bytes[4 * index..]))
-    found.set_gap(color, bytes[4 * index + 3])
+    found.put(color, unpack_magnet_clamped(bytes[magnet_size * index..]))
   }
 
   found
-}
-
-pub fn packed(at: Point) -> [u8; 3] {
-  both = stage.quarters(at.x) * 4096 + stage.quarters(at.y)
-  [u8.wrap(both >> 16), u8.wrap(both >> 8), u8.wrap(both)]
-}
-
-pub fn unpacked(bytes: [u8]) -> Point {
-  both = Int(bytes[0]) * 65536 + Int(bytes[1]) * 256 + Int(bytes[2])
-  stage.from_quarters(both / 4096, both % 4096)
 }
 
 // A pose comes back with the same counts, heights and slants, and so with the same mood.

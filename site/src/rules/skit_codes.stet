@@ -7,6 +7,7 @@ import codec
 import crc { crc32 }
 import ./cues { Cue }
 import ./liquid { drop_count }
+import ./packing { pack_velocity, point_size, unpack_velocity }
 import ./poses { Pose }
 import ./scenes { Scene }
 import ./skits { Skit }
@@ -21,7 +22,7 @@ const uncut_version = 1
 const cut_version = 2
 
 const velocities_start = 1
-const count_start = velocities_start + 3 * drop_count
+const count_start = velocities_start + point_size * drop_count
 const cues_start = count_start + 2
 const checksum_size = 4
 
@@ -30,9 +31,9 @@ pub fn Captioned.code(self) -> Text {
 
   var bytes: List<u8> = [if @skit.is_cut { cut_version } else { uncut_version }]
   for done, velocity in @skit.start.liquid.velocities {
-    invariant bytes.size == velocities_start + 3 * done
+    invariant bytes.size == velocities_start + point_size * done
 
-    bytes.extend(poses.packed(skits.as_place(velocity)))
+    bytes.extend(pack_velocity(velocity))
   }
 
   bytes.put_be16(u16(@skit.ticks()))
@@ -63,7 +64,7 @@ pub fn Captioned.from_code(code: Str) -> Captioned? {
 
   var first = try Pose.from_code(pose_code)
   first.scene.liquid.set_moving(List.filled_by(drop_count, drop => {
-    skits.as_velocity(poses.unpacked(bytes[velocities_start + 3 * drop..]))
+    unpack_velocity(bytes[velocities_start + point_size * drop..])
   }))
 
   Captioned { skit: try skit_in(bytes[..end], first.scene), caption: first.caption }

@@ -3,8 +3,9 @@
 import ./cues { Cue, ticks_per_second }
 import ./liquid { Liquid }
 import ./magnets { Color }
+import ./packing { pack_velocity, unpack_velocity }
 import ./scenes { Scene }
-import ./stage { Point }
+import ./stage
 
 pub const most_ticks = 15 * ticks_per_second
 pub const ticks_per_tenth = ticks_per_second / 10
@@ -31,7 +32,7 @@ fn room_for(ticks: Int) -> Int { 9 * ticks + 8 }
 // keeps.
 pub fn Skit.new(scene: Scene) -> Skit {
   var rounded = Liquid.at(scene.liquid.drops.map(stage.snapped)) else panic("that's all the drops")
-  rounded.set_moving(scene.liquid.velocities.map(it => as_velocity(stage.snapped(as_place(it)))))
+  rounded.set_moving(scene.liquid.velocities.map(it => unpack_velocity(pack_velocity(it))))
   Skit { start: Scene { ..scene, liquid: rounded, magnets: scene.magnets.snapped() }, cues: [] }
 }
 
@@ -50,11 +51,6 @@ pub fn Skit.of_cut(take start: Scene, take script: List<Cue>, first_tick: Int) -
   if script.sum(cue => cue.size()) > room_for(most_ticks) { return none }
   Skit { start, cues: script, first_tick, is_cut: true }
 }
-
-// A velocity is rounded and coded as if it were a place, which keeps it to half a unit a second.
-pub fn as_place(velocity: Point) -> Point { velocity / 2.0 + 512.0 }
-
-pub fn as_velocity(place: Point) -> Point { (place - 512.0) * 2.0 }
 
 // This counts the lead-in too, so it's the last moment's tick.
 pub fn Skit.ticks(self) -> Int { @cues.size }
