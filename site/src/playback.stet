@@ -3,7 +3,7 @@ import ./play
 import ./rules/magnets { Color }
 import ./rules/metronomes { Metronome }
 import ./rules/reels { Reel }
-import ./rules/skit_codes { Captioned }
+import ./rules/skit_codes { CaptionedSkit }
 import ./rules/skits { Cut }
 
 // The skit that was finished or opened last.
@@ -22,7 +22,9 @@ live playhead = match play.activity {
 
 pub live place = @reel.map(reel => reel.skit.tenth_at(@playhead)) else 0
 
-pub fn skit() -> Captioned? { Captioned { skit: (try @reel).skit, caption: play.caption } }
+pub fn skit() -> CaptionedSkit? {
+  CaptionedSkit { skit: (try @reel).skit, caption: play.caption }
+}
 
 // The magnet that the performer was holding at the moment that's on the stage.
 pub fn magnet_in_hand() -> Color? {
@@ -36,7 +38,7 @@ pub fn load(recorded: Reel) {
   show_moment(:paused)
 }
 
-pub fn open(opened: Captioned) {
+pub fn open(opened: CaptionedSkit) {
   @reel = Reel(opened.skit)
   play.set_caption(opened.caption)
 

@@ -45,7 +45,7 @@ test "a moment that's asked for before it's been worked out is found, and the pa
 
 // The skit of a `fall` without its first 14 ticks, and the codes of the moments that are left.
 fn late_fall() -> (Text, List<Text>) {
-  var sent = Captioned.from_code(fall(:slick)) else panic("it's unreadable")
+  var sent = CaptionedSkit.from_code(fall(:slick)) else panic("it's unreadable")
   var played = Reel(sent.skit), moments = List<Text>()
   while not played.is_at_end() {
     played.advance()

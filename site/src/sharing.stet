@@ -5,7 +5,7 @@ import ./paint/photo
 import ./play
 import ./playback
 import ./rules/pose_links
-import ./rules/skit_codes { Captioned }
+import ./rules/skit_codes { CaptionedSkit, kind_of }
 
 pub action download_photo() {
   skip if running
@@ -41,7 +41,7 @@ action copy_address(code: Text, notice: Text) {
 pub fn open_link(code: Str) {
   // A new address mustn't cost the player their face, their skit or their recording, unless it has
   // something to put in its place.
-  claim if pose_links.read(code) is none and Captioned.from_code(code) is none {
+  claim if pose_links.read(code) is none and CaptionedSkit.from_code(code) is none {
     play.stir never called
       and play.set_caption never called
       and play.show never called
@@ -50,9 +50,8 @@ pub fn open_link(code: Str) {
   }
 
   if pose_links.read(code) is some(pose) { return play.restore(pose) }
-  if Captioned.from_code(code) is some(skit) { return playback.open(skit) }
+  if CaptionedSkit.from_code(code) is some(skit) { return playback.open(skit) }
   if not code.is_empty() {
-    kind = if code.starts_with(skit_codes.prefix) { "skit" } else { "pose" }
-    toasts.show("That link's {kind} couldn't be read.", kind: :warning)
+    toasts.show("That link's {kind_of(code).name} couldn't be read.", kind: :warning)
   }
 }

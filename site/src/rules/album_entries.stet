@@ -1,14 +1,11 @@
 // An album is stored as a list of entries. A pose's entry is its code. So is a skit's, until its
 // last moment has been worked out, which takes seconds. That then goes in front, as a pose and a
 // mark.
-import ./skit_codes
 
 const mark = '~'
 
 // The code of each skit's last moment, under the skit's code.
 pub type LastFaces = Map<Text, Text>
-
-pub fn is_skit(code: Str) -> Bool { code.starts_with(skit_codes.prefix) }
 
 pub fn entry_for(code: Str, faces: LastFaces) -> Text {
   if faces.get(code) is some(face) { "{face}{mark}{code}" } else { code }

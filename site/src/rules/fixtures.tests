@@ -7,7 +7,7 @@ import ./grooves
 import ./liquid { Liquid }
 import ./magnets { Color }
 import ./scenes { Scene }
-import ./skit_codes { Captioned }
+import ./skit_codes { CaptionedSkit }
 import ./skits { Skit }
 import ./stage { Point, point }
 
@@ -65,14 +65,14 @@ pub fn idle_for(ticks: Int) -> Skit {
 }
 
 // The code of a skit of 4 s in which nothing is touched.
-pub fn idle_code(caption: Str) -> Text { Captioned { skit: idle_for(240), caption }.code() }
+pub fn idle_code(caption: Str) -> Text { CaptionedSkit { skit: idle_for(240), caption }.code() }
 
 // The code of a second in which nothing is touched, while the brows fall.
 pub fn fall(skin: Skin) -> Text {
   var falling = Skit(unsteady(skin))
   for _ in 0..60 { falling.add(Cue { skin, held: none }) }
 
-  Captioned { skit: falling, caption: "" }.code()
+  CaptionedSkit { skit: falling, caption: "" }.code()
 }
 
 // A skit's code with a good checksum, in which every byte of the liquid and the magnets is

@@ -5,15 +5,15 @@ import ./poses { Pose }
 
 const prefix = "pose."
 
-pub fn of(pose: Pose) -> Text { sealed(pose.code()) }
+pub fn of(pose: Pose) -> Text { link_for(pose.code()) }
 
-fn sealed(code: Str) -> Text { "{prefix}{code}.{crc32(0, code).hex(8)}" }
+fn link_for(code: Str) -> Text { "{prefix}{code}.{crc32(0, code).hex(8)}" }
 
 pub fn read(link: Str) -> Pose? {
   // The first links were bare codes, and people still have them.
   rest = link.strip_prefix(prefix) else return Pose.from_code(link)
   code = rest.cut('.').0
-  if link == sealed(code) { Pose.from_code(code) } else { none }
+  if link == link_for(code) { Pose.from_code(code) } else { none }
 }
 
 // However much a link has lost from its end, it isn't taken for a pose.

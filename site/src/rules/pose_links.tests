@@ -1,6 +1,6 @@
 import ./fixtures { sample_pose }
 import ./scenes { Scene }
-import ./skit_codes { Captioned }
+import ./skit_codes { CaptionedSkit }
 
 test "a whole link has its whole caption, and one that's cut short anywhere can't be read" (
   caption: Text,
@@ -9,7 +9,7 @@ test "a whole link has its whole caption, and one that's cut short anywhere can'
   link = of(pose)
   expect read(link)?.caption == pose.caption
   for at in 0..link.size {
-    expect read(link[..at]) is none and Captioned.from_code(link[..at]) is none
+    expect read(link[..at]) is none and CaptionedSkit.from_code(link[..at]) is none
   }
 }
 

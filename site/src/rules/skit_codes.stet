@@ -12,9 +12,20 @@ import ./poses { Pose }
 import ./scenes { Scene }
 import ./skits { Skit }
 
-pub data Captioned { skit: Skit, caption: Text }
+pub data CaptionedSkit { skit: Skit, caption: Text }
 
-pub const prefix = "skit."
+const prefix = "skit."
+
+// The two things that a code, or a link, can stand for.
+pub table Kind | label: Str {
+  pose         | "Pose"
+  skit         | "Skit"
+}
+
+// What a code is meant to be, whether or not it can be read.
+pub fn kind_of(code: Str) -> Kind {
+  if code.starts_with(prefix) { :skit } else { :pose }
+}
 
 // A change to how the liquid flows would change every skit that's been sent, and needs new
 // versions.
@@ -26,7 +37,7 @@ const count_start = velocities_start + point_size * drop_count
 const cues_start = count_start + 2
 const checksum_size = 4
 
-pub fn Captioned.code(self) -> Text {
+pub fn CaptionedSkit.code(self) -> Text {
   claim result.size <= 16_000
 
   var bytes: List<u8> = [if @skit.is_cut { cut_version } else { uncut_version }]
@@ -44,10 +55,7 @@ pub fn Captioned.code(self) -> Text {
   }
 
   if @skit.is_cut { bytes.put_be16(u16(@skit.first_tick)) }
-  sealed(Pose { scene: @skit.start, caption: @caption }.code(), bytes)
-}
-
-fn sealed(pose_code: Str, take bytes: List<u8>) -> Text {
+  pose_code = Pose { scene: @skit.start, caption: @caption }.code()
   bytes.put_be32(checksum(pose_code, bytes))
   "{prefix}{pose_code}.{codec.base64_url(bytes)}"
 }
@@ -55,7 +63,7 @@ fn sealed(pose_code: Str, take bytes: List<u8>) -> Text {
 fn checksum(pose_code: Str, bytes: [u8]) -> u32 { crc32(crc32(0, pose_code), bytes) }
 
 // Anyone can write a code, with a good checksum too, so this trusts nothing in it.
-pub fn Captioned.from_code(code: Str) -> Captioned? {
+pub fn CaptionedSkit.from_code(code: Str) -> CaptionedSkit? {
   (pose_code, some(motion)) = (try code.strip_prefix(prefix)).cut('.') else return none
   bytes = try codec.from_base64_exact(motion, codec.base64_url_safe)
   end = bytes.size - checksum_size
@@ -67,18 +75,18 @@ pub fn Captioned.from_code(code: Str) -> Captioned? {
     unpack_velocity(bytes[velocities_start + point_size * drop..])
   }))
 
-  Captioned { skit: try skit_in(bytes[..end], first.scene), caption: first.caption }
+  CaptionedSkit { skit: try skit_in(bytes[..end], first.scene), caption: first.caption }
 }
 
 fn skit_in(bytes: [u8], start: Scene) -> Skit? {
   count = try bytes.be16(count_start)
   if bytes[0] == uncut_version {
-    return Skit.of(start, try cues_in(bytes[cues_start..], count))
+    return Skit.of(start, try cues_in(bytes[cues_start..], count), none)
   }
 
   cues_end = bytes.size - 2
   if bytes[0] != cut_version or cues_end < cues_start { return none }
-  Skit.of_cut(start, try cues_in(bytes[cues_start..cues_end], count), try bytes.be16(cues_end))
+  Skit.of(start, try cues_in(bytes[cues_start..cues_end], count), try bytes.be16(cues_end))
 }
 
 // None unless the bytes are exactly that many cues.

@@ -36,20 +36,15 @@ pub fn Skit.new(scene: Scene) -> Skit {
   Skit { start: Scene { ..scene, liquid: rounded, magnets: scene.magnets.snapped() }, cues: [] }
 }
 
-// None if it would be too long or too busy.
-pub fn Skit.of(take start: Scene, take script: List<Cue>) -> Skit? {
-  if script.size > most_ticks or script.sum(cue => cue.size()) > room_for(script.size) {
-    return none
-  }
-
-  Skit { start, cues: script }
-}
-
-// A skit that has been cut. None if it would be too long or too busy, or has nothing left.
-pub fn Skit.of_cut(take start: Scene, take script: List<Cue>, first_tick: Int) -> Skit? {
-  if not (0 <= first_tick < script.size <= most_ticks) { return none }
-  if script.sum(cue => cue.size()) > room_for(most_ticks) { return none }
-  Skit { start, cues: script, first_tick, is_cut: true }
+// `first_tick` is none for a skit that has never been cut. The result is none if the skit would be
+// too long or too busy, or has been cut to nothing.
+pub fn Skit.of(take start: Scene, take script: List<Cue>, first_tick: Int?) -> Skit? {
+  if script.size > most_ticks { return none }
+  if first_tick is some(tick) and not (0 <= tick < script.size) { return none }
+  is_cut = first_tick is not none
+  room = room_for(if is_cut { most_ticks } else { script.size })
+  if script.sum(cue => cue.size()) > room { return none }
+  Skit { start, cues: script, first_tick: first_tick else 0, is_cut }
 }
 
 // This counts the lead-in too, so it's the last moment's tick.

@@ -7,11 +7,11 @@ import widgets/toasts
 import ../paint/portrait
 import ../play
 import ../playback
-import ../rules/album_entries { code_in, codes_in, entry_for, faces_in, is_skit }
+import ../rules/album_entries { code_in, codes_in, entry_for, faces_in }
 import ../rules/albums
 import ../rules/poses { Pose }
 import ../rules/reels { Reel }
-import ../rules/skit_codes { Captioned }
+import ../rules/skit_codes { CaptionedSkit, kind_of }
 import ../rules/skits { in_seconds }
 
 const thumbnail_pixels = 180
@@ -58,7 +58,7 @@ pub fn save_skit() {
   claim if old playback.reel is not none { store called }
 
   reel = playback.reel else return
-  code = Captioned { skit: reel.skit, caption: play.caption }.code()
+  code = CaptionedSkit { skit: reel.skit, caption: play.caption }.code()
   if reel.is_marked() { @last_faces[code] = last_face_of(reel, play.caption) }
   if put_at(0, code) { toasts.show("Skit saved.", kind: :success, duration: 2s) }
 }
@@ -72,14 +72,14 @@ fn last_face_of(take reel: Reel, caption: Text) -> Text {
 
 // The oldest skit whose last face isn't known, so that a new save doesn't interrupt the work on it.
 live faceless = @album.codes.last_where(code => {
-  is_skit(code) and not @last_faces.has(code) and Captioned.from_code(code) is not none
+  kind_of(code) == :skit and not @last_faces.has(code) and CaptionedSkit.from_code(code) is not none
 })
 
 task find_last_face {
   restart on @faceless
 
   code = @faceless else return
-  saved = Captioned.from_code(code) else return
+  saved = CaptionedSkit.from_code(code) else return
   var reel = Reel(saved.skit)
   while not reel.is_marked() {
     // Two marks take about as long as a frame.
@@ -105,8 +105,7 @@ fn put_at(place: Size, code: Text) -> Bool {
   @album.put_at(place, code)
   store_album()
   if not @album.is_saved() {
-    kind = if is_skit(code) { "skit" } else { "pose" }
-    toasts.show("This browser wouldn't save the {kind}.", kind: :error)
+    toasts.show("This browser wouldn't save the {kind_of(code).name}.", kind: :error)
   }
 
   @album.is_saved()
@@ -125,7 +124,7 @@ action delete(code: Text) {
     store(@reader.value.codes.filter(entry => code_in(entry) != code))
   }
 
-  notice = if is_skit(code) { "Skit deleted." } else { "Pose deleted." }
+  notice = "{kind_of(code).label} deleted."
   if await toasts.show_with_button(notice, "Undo") { _ = put_at(place, code) }
 }
 
@@ -146,11 +145,11 @@ pub view Album() {
 }
 
 // `pose` is the face to show for it, which a skit lacks until that has been worked out.
-data Entry { pose: Pose?, skit: Captioned? }
+data Entry { pose: Pose?, skit: CaptionedSkit? }
 
 fn Entry.of(code: Str, last_face: Str?) -> Entry? {
-  if not is_skit(code) { return Entry { pose: try Pose.from_code(code), skit: none } }
-  Entry { pose: Pose.from_code(last_face else ""), skit: try Captioned.from_code(code) }
+  if kind_of(code) == :pose { return Entry { pose: try Pose.from_code(code), skit: none } }
+  Entry { pose: Pose.from_code(last_face else ""), skit: try CaptionedSkit.from_code(code) }
 }
 
 // His own remark depends on his face, so that has to wait for it.

@@ -5,7 +5,7 @@ import ../helpers {
   playing_line, timer, words,
 }
 import ../rules/fixtures { idle_code }
-import ../rules/skit_codes { Captioned }
+import ../rules/skit_codes { CaptionedSkit }
 
 with test_tabs
 
@@ -106,7 +106,7 @@ fn captions_after(runs: [List<Edit>], is_playing: Bool) -> List<Text> {
     for step in run { make(tab, step) }
 
     code = copied_code(tab, button: "Copy skit link")
-    captions.push((Captioned.from_code(code) else panic("it's unreadable")).caption)
+    captions.push((CaptionedSkit.from_code(code) else panic("it's unreadable")).caption)
   }
 
   expect line_under(tab) == if is_playing { playing_line } else { held_line }
