@@ -7,11 +7,15 @@ const mark = '~'
 // The code of each skit's last moment, under the skit's code.
 pub type LastFaces = Map<Text, Text>
 
-pub fn entry_for(code: Str, faces: LastFaces) -> Text {
-  if faces.get(code) is some(face) { "{face}{mark}{code}" } else { code }
+pub fn entries_for(codes: [Text], faces: LastFaces) -> List<Text> {
+  codes.map(code => if faces.get(code) is some(face) { "{face}{mark}{code}" } else { code })
 }
 
-pub fn code_in(entry: Str) -> Text { entry.cut(mark).1 else entry }
+pub fn entries_without(entries: [Text], code: Str) -> List<Text> {
+  entries.filter(entry => code_in(entry) != code)
+}
+
+fn code_in(entry: Str) -> Text { entry.cut(mark).1 else entry }
 
 pub fn codes_in(entries: [Text]) -> List<Text> {
   // A tab from before skits were stored bare may add one again, with its face.
@@ -31,5 +35,6 @@ test "a skit is one code, whether or not its entry has its last face" {
   entries: List<Text> = ["skit.new", "face~skit.old", "pose"]
   codes = codes_in(entries + ["skit.old"])
   expect codes == ["skit.new", "skit.old", "pose"]
-  expect codes.map(code => entry_for(code, faces_in(entries))) == entries
+  expect entries_for(codes, faces_in(entries)) == entries
+  expect entries_without(entries, "skit.old") == ["skit.new", "pose"]
 }

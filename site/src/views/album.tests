@@ -1,5 +1,7 @@
+import json
 import random
 import test_tabs { BrowserTab, TestColor, css, open_blank_tab, wait }
+import ../album_storage { Kept }
 import ../helpers {
   color_in_album_at, copied_code, cut_at, drag, gaps, held_line, is_in_view, is_liquid_at,
   line_under, mood, open_at, open_fresh, open_page, open_posed, open_with_short_skit,
@@ -228,7 +230,7 @@ fn stored_captions(tab: BrowserTab) -> List<Text> {
 test "a save keeps what the tab hadn't heard of, and sets aside an album that can't be read" {
   set_time_limit(120s)
   tab = open_held()
-  tab.store(:local, "poses", json.encode(Kept { codes: [sample_pose] }), is_heard: false)
+  tab.store(:local, "poses", json.encode(Kept { entries: [sample_pose] }), is_heard: false)
   save_as(tab, "One")
   expect stored_captions(tab) == ["One", "Où sont-ils?"]
 
@@ -332,7 +334,8 @@ test "a friend's skit is kept though the tab is closed straight after Save skit"
 }
 
 fn stored_entries(tab: BrowserTab) -> List<Text> {
-  json.try_decode<Kept>(tab.stored(:local, "poses") else "\{}")?.codes else panic("it's unreadable")
+  json.try_decode<Kept>(tab.stored(:local, "poses") else "\{}")?.entries
+    else panic("it's unreadable")
 }
 
 test "a skit is stored at once and only once, and its last face joins it in its place" {
@@ -411,7 +414,7 @@ test "a skit that's saved under two captions before its face is found gets both 
 test "a face that there's no room to store still shows, and a broken skit doesn't hold it up" {
   set_time_limit(120s)
   tab = open_held()
-  tab.store(:local, "poses", json.encode(Kept { codes: [sample_skit, "skit.torn"] }))
+  tab.store(:local, "poses", json.encode(Kept { entries: [sample_skit, "skit.torn"] }))
   tab.set_storage_full(true)
   wait(200ms)
   expect captions(tab).size == 1 and blank_pictures(tab) == 0

@@ -3,29 +3,30 @@ import icons { Icon }
 import ../play
 import ../playback
 import ../rules/poses { longest_caption }
+import ../saving
 import ../sharing
-import ./album { Album }
+import ./album { Gallery }
 
 pub view Keeping() {
   <section>
     <h2>"Keep this face"</h2>
     <CaptionBox/>
     <div class="ways">
-      <button class="primary" on.click={album.save()}>
+      <button class="primary" on.click={saving.save_pose()}>
         <Icon name={icons.bookmark}/>"Save pose"
       </button>
       <button on.click={sharing.download_photo()}><Icon name={icons.camera}/>"Photo"</button>
       <button on.click={sharing.copy_link()}><Icon name={icons.link}/>"Copy link"</button>
     </div>
     <div class="ways">
-      <button disabled={playback.reel is none} on.click={album.save_skit()}>
+      <button disabled={playback.reel is none} on.click={saving.save_skit()}>
         <Icon name={icons.film}/>"Save skit"
       </button>
       <button disabled={playback.reel is none} on.click={sharing.copy_skit_link()}>
         <Icon name={icons.link}/>"Copy skit link"
       </button>
     </div>
-    <Album/>
+    <Gallery/>
   </section>
 }
 
