@@ -28,8 +28,10 @@ pub fn Pose.mood(self) -> Mood { moods.of(reading.of(@scene.liquid.drops)) }
 pub fn Pose.words(self) -> Text { spoken(@caption, @mood()) }
 
 // With a blank caption, the man says what his mood suggests.
-pub fn spoken(caption: Str, mood: Mood) -> Text {
-  if caption.is_blank() { mood.remark } else { caption.trim() }
+pub fn spoken(caption: Str, mood: Mood) -> Text { words_in(caption) else mood.remark }
+
+pub fn words_in(caption: Str) -> Text? {
+  if caption.is_blank() { none } else { caption.trim() }
 }
 
 pub fn Pose.code(self) -> Text {

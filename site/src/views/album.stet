@@ -5,8 +5,8 @@ import ../album_storage
 import ../paint/portrait
 import ../play
 import ../playback
+import ../rules/keepsakes { Keepsake }
 import ../rules/poses { Pose }
-import ../rules/skit_codes { CaptionedSkit, kind_of }
 import ../rules/skits { in_seconds }
 import ../saving
 
@@ -30,25 +30,10 @@ pub view Gallery() {
   </ul>
 }
 
-// `pose` is the face to show for it, which a skit lacks until that has been worked out.
-data Entry { pose: Pose?, skit: CaptionedSkit? }
-
-fn Entry.of(code: Str, last_face: Str?) -> Entry? {
-  if kind_of(code) == :pose { return Entry { pose: try Pose.from_code(code), skit: none } }
-  Entry { pose: Pose.from_code(last_face else ""), skit: try CaptionedSkit.from_code(code) }
-}
-
-// His own remark depends on his face, so that has to wait for it.
-fn Entry.words(self) -> Text {
-  if @pose is some(pose) { return pose.words() }
-  if @skit is some(skit) and not skit.caption.is_blank() { skit.caption.trim() } else { "…" }
-}
-
-fn choose(entry: Entry) {
-  if entry.skit is some(skit) {
-    playback.open(skit)
-  } else if entry.pose is some(pose) {
-    play.restore(pose)
+fn choose(keepsake: Keepsake) {
+  match keepsake {
+    :pose(pose) => play.restore(pose)
+    :skit(skit, _) => playback.open(skit)
   }
 
   Window.scroll_into_view("portrait")
@@ -66,17 +51,18 @@ fn keep_painted(canvas: HTMLCanvasElement, pose: Pose) {
 }
 
 view Snapshot(code: Str, last_face: Str?) {
-  live saved = Entry.of(code, last_face)
+  live saved = Keepsake.of(code, last_face)
 
-  if @saved is some(entry) {
-    length = entry.skit.map(it => in_seconds(it.skit.tenths()))
-    words = entry.words()
-    title = if entry.pose is some(pose) { "{pose.mood().label}: {words}" } else { words }
+  if @saved is some(keepsake) {
+    length: Text? = if keepsake is :skit(it, _) { in_seconds(it.skit.tenths()) } else { none }
+    face = keepsake.face()
+    words = keepsake.words()
+    title = if face is some(pose) { "{pose.mood().label}: {words}" } else { words }
     name = if length is some(seconds) { "skit of {seconds}, {title}" } else { title }
-    verb = if entry.skit is none { "Restore" } else { "Play" }
+    verb = if keepsake is :pose(_) { "Restore" } else { "Play" }
     <li>
-      <button class="plain" aria-label="{verb} {name}" on.click={choose(entry)}>
-        if entry.pose is some(pose) {
+      <button class="plain" aria-label="{verb} {name}" on.click={choose(keepsake)}>
+        if face is some(pose) {
           <canvas aria-hidden="true" on.mount={await keep_painted(element, pose)}></canvas>
         } else {
           <canvas class="undeveloped" aria-hidden="true"></canvas>
