@@ -1,5 +1,8 @@
 // Steps and questions for the page tests. Positions are in stage units.
+import json
 import test_tabs { BrowserTab, TestColor, css, open_blank_tab, wait }
+import ./album_storage { Kept }
+import ./rules/fixtures { sample_pose }
 import ./rules/grooves
 import ./rules/head { Zone }
 import ./rules/liquid { Liquid }
@@ -162,4 +165,31 @@ pub fn open_with_short_skit() -> BrowserTab {
   wait(1s)
   tab.click("Stop")
   tab
+}
+
+pub fn save_as(tab: BrowserTab, caption: Str) {
+  tab.type("Caption", caption)
+  tab.click("Save pose")
+}
+
+pub fn captions(tab: BrowserTab) -> List<Text> { tab.texts(css(".album small")) }
+
+pub fn lengths(tab: BrowserTab) -> List<Text> { tab.texts(css(".album .length")) }
+
+pub fn blank_pictures(tab: BrowserTab) -> Int { tab.count(css(".album .undeveloped")) }
+
+pub const unsaved_warning =
+  "This browser hasn't saved the latest changes here. They'll go when the page does."
+
+// A page whose pose is held, so that two saves differ only in their captions.
+pub fn open_held() -> BrowserTab { open_at("/#{sample_pose}") }
+
+pub fn stored_entries(tab: BrowserTab) -> List<Text> {
+  json.try_decode<Kept>(tab.stored(:local, "poses") else "\{}")?.entries
+    else panic("it's unreadable")
+}
+
+// Stores an album as another tab would, whether or not this one hears of it.
+pub fn store_entries(tab: BrowserTab, entries: List<Text>, is_heard: Bool = true) {
+  tab.store(:local, "poses", json.encode(Kept { entries }), is_heard: is_heard)
 }

@@ -1,28 +1,14 @@
-import json
-import random
-import test_tabs { BrowserTab, TestColor, css, open_blank_tab, wait }
-import ../album_storage { Kept }
+import test_tabs { BrowserTab, css, wait }
 import ../helpers {
-  color_in_album_at, copied_code, cut_at, drag, gaps, held_line, is_in_view, is_liquid_at,
-  line_under, mood, open_at, open_fresh, open_page, open_posed, open_with_short_skit,
-  open_with_skit, place_of, playing_line, posed_line, recording_line, slider, timer, words,
+  captions, color_in_album_at, copied_code, cut_at, drag, gaps, held_line, is_in_view, is_liquid_at,
+  lengths, line_under, mood, open_page, open_posed, open_with_short_skit, open_with_skit, place_of,
+  playing_line, posed_line, recording_line, save_as, timer, unsaved_warning, words,
 }
-import ../rules/fixtures { idle_code, sample_entry, sample_last_face, sample_pose, sample_skit }
+import ../rules/fixtures { sample_pose }
 import ../rules/pose_links
 import ../rules/stage { point }
 
 with test_tabs
-
-fn save_as(tab: BrowserTab, caption: Str) {
-  tab.type("Caption", caption)
-  tab.click("Save pose")
-}
-
-fn captions(tab: BrowserTab) -> List<Text> { tab.texts(css(".album small")) }
-
-fn lengths(tab: BrowserTab) -> List<Text> { tab.texts(css(".album .length")) }
-
-fn blank_pictures(tab: BrowserTab) -> Int { tab.count(css(".album .undeveloped")) }
 
 test "a saved pose outlasts a reload, and comes back with its liquid, magnets and caption" {
   set_time_limit(120s)
@@ -96,150 +82,6 @@ test "Undo puts a deleted pose back in its place" {
   expect captions(tab) == ["This is my excited face.", "Two", "One"]
 }
 
-test "two tabs save to one album" {
-  set_time_limit(120s)
-  (first, second) = (open_page(), open_page())
-  save_as(first, "One")
-  save_as(second, "Two")
-  expect captions(first) == ["Two", "One"] and captions(second) == ["Two", "One"]
-}
-
-test "the page doesn't claim to have saved when the browser is full" {
-  tab = open_page()
-  tab.set_storage_full(true)
-  save_as(tab, "One")
-  expect tab.is_visible("This browser wouldn't save the pose.")
-    and not tab.is_visible("Pose saved.")
-  tab.set_storage_full(false)
-  save_as(tab, "Two")
-  expect tab.is_visible("Pose saved.")
-}
-
-const unsaved_warning =
-  "This browser hasn't saved the latest changes here. They'll go when the page does."
-
-test "a pose that the browser refused doesn't pass for saved once the toast has gone" {
-  set_time_limit(120s)
-  tab = open_page()
-  tab.set_storage_full(true)
-  save_as(tab, "One")
-  tab.click("Dismiss")
-  expect captions(tab) == ["One"] and tab.is_visible(unsaved_warning)
-}
-
-type Change = saving | deleting | undoing
-
-// Makes a change to an album that has "Two" in it, and has just lost "One".
-fn make(tab: BrowserTab, change: Change) {
-  match change {
-    :saving => save_as(tab, "Three")
-    :deleting => tab.press_in("Delete Deadpan: Two", "enter")
-    :undoing => tab.click("Undo")
-  }
-}
-
-test "after any change, the album is what the next visit will find, or it says that it isn't" {
-  set_time_limit(5m)
-  tab = open_page()
-  for caption in ["One", "Two"] { save_as(tab, caption) }
-
-  tab.press_in("Delete Deadpan: One", "enter")
-  tab.set_storage_full(each(true, false))
-  make(tab, each(Change.all))
-  if each(false, true) {
-    tab.set_storage_full(false)
-    save_as(tab, "Four")
-  }
-
-  (shown, is_warned) = (captions(tab), tab.is_visible(unsaved_warning))
-  tab.reload()
-  expect is_warned == (captions(tab) != shown)
-}
-
-// A page whose pose is held, so that two saves differ only in their captions.
-fn open_held() -> BrowserTab { open_at("/#{sample_pose}") }
-
-fn delete_as(tab: BrowserTab, caption: Str) { tab.press_in("Delete Bereft: {caption}", "enter") }
-
-test "a tab that was refused saves again once there's room, and keeps what another tab did" {
-  set_time_limit(120s)
-  (first, second) = (open_held(), open_held())
-  for caption in ["a", "b", "c", "d", "e", "f"] { save_as(first, caption) }
-
-  wait(3s)
-  first.set_storage_full(true)
-  save_as(first, "refused")
-  expect first.is_visible(unsaved_warning) and not first.is_visible("Pose saved.")
-  for caption in ["f", "e", "d"] { delete_as(second, caption) }
-
-  first.set_storage_full(false)
-  save_as(second, "from b")
-  save_as(first, "again")
-  expect first.is_visible("Pose saved.") and not first.is_visible(unsaved_warning)
-  all: List<Text> = ["again", "refused", "from b", "c", "b", "a"]
-  expect captions(first) == all and captions(second) == all
-  first.reload()
-  expect captions(first) == all
-}
-
-// Saves a new pose, saves one that the tab shows again, or deletes one. `wanted` has the captions
-// that were saved, and haven't been deleted since. A pose isn't saved again while its deletion is
-// waiting in the other tab, since only this fake storage refuses one (see test/full_storage.mjs).
-fn act_at_random(tab: BrowserTab, edit dice: random.Rng, new_caption: Str, edit wanted: Set<Text>) {
-  shown = captions(tab)
-  caption: Text = shown.get(dice.below(2 * shown.size + 1)) else new_caption
-  if shown.has(caption) and dice.below(2) == 0 {
-    delete_as(tab, caption)
-    _ = wanted.swap_remove(caption)
-  } else if wanted.has(caption) or caption == new_caption {
-    save_as(tab, caption)
-    wanted.add(caption)
-  }
-}
-
-test "whatever two tabs do as the storage fills and empties, the last word on each pose stands" {
-  set_time_limit(5m)
-  tabs = [open_held(), open_held()]
-  var dice = random.new(each(1, 2, 3)), wanted = Set<Text>()
-  for round in 0..3 {
-    for step in 0..10 {
-      tab = tabs[dice.below(2)]
-      tab.set_storage_full(step >= 3)
-      act_at_random(tab, edit dice, "{round}.{step}", edit wanted)
-      if not tab.is_visible(unsaved_warning) { expect captions(tab) == stored_captions(tab) }
-      wait(1s)
-    }
-
-    for index, tab in tabs {
-      tab.set_storage_full(false)
-      save_as(tab, "Room {round}.{index}")
-      wanted.add("Room {round}.{index}")
-      expect not tab.is_visible(unsaved_warning) and captions(tab).first() == "Room {round}.{index}"
-    }
-
-    expect stored_captions(tabs[0]).sorted() == wanted.keys().sorted()
-    for tab in tabs { expect captions(tab) == stored_captions(tab) }
-  }
-}
-
-// What the next visit will find.
-fn stored_captions(tab: BrowserTab) -> List<Text> {
-  stored_entries(tab).map(code => (Pose.from_code(code) else panic("it isn't a pose")).caption)
-}
-
-test "a save keeps what the tab hadn't heard of, and sets aside an album that can't be read" {
-  set_time_limit(120s)
-  tab = open_held()
-  tab.store(:local, "poses", json.encode(Kept { entries: [sample_pose] }), is_heard: false)
-  save_as(tab, "One")
-  expect stored_captions(tab) == ["One", "Où sont-ils?"]
-
-  tab.store(:local, "poses", "torn")
-  tab.reload()
-  save_as(tab, "Two")
-  expect stored_captions(tab) == ["Two"] and tab.stored(:local, "poses.unread") == "torn"
-}
-
 test "a skit is kept once beside an older pose, and choosing either shows it on a phone" {
   set_time_limit(5m)
   tab = open_with_skit()
@@ -292,133 +134,6 @@ test "a skit is saved with its last face and the caption in the box, whatever is
   expect captions(tab) == ["Well?"] and words(tab) == "Well?"
   tab.type("Caption", "")
   expect (copied_code(tab, button: "Copy skit link"), copied_code(tab)) == (skit, last)
-}
-
-// The code of a 15 s skit with the caption "Gone.", in which he loses his brows after 10 s, and of
-// its last moment.
-fn late_loss() -> (Text, Text) {
-  tab = open_page()
-  tab.set_frame_rate(5)
-  tab.click("Record")
-  wait(10s)
-  tab.click("Bereft")
-  wait(5500ms)
-  tab.type("Caption", "Gone.")
-  codes = (copied_code(tab, button: "Copy skit link"), copied_code(tab))
-  tab.close()
-  codes
-}
-
-fn is_liquid_in_album_at(tab: BrowserTab, x: F64, y: F64) -> Bool {
-  color_in_album_at(tab, x, y) is TestColor { r: 0..=59, a: 255, .. }
-}
-
-test "a friend's skit is kept though the tab is closed straight after Save skit" {
-  set_time_limit(5m)
-  (skit, last) = late_loss()
-  friend = open_blank_tab(browser: "friend")
-  friend.visit("/#{skit}")
-  friend.click("Save skit")
-  friend.hide()
-  friend.close()
-
-  tab = open_at("/", browser: "friend")
-  expect captions(tab) == ["Gone."] and lengths(tab) == ["Skit, 15 s"]
-  wait(1s)
-  expect is_liquid_in_album_at(tab, 100, 215) and not is_liquid_in_album_at(tab, 300, 305)
-
-  tab.set_frame_rate(5)
-  tab.click("Play skit of 15 s, Bereft: Gone.")
-  wait(16500ms)
-  expect line_under(tab) == held_line and copied_code(tab) == last
-}
-
-fn stored_entries(tab: BrowserTab) -> List<Text> {
-  json.try_decode<Kept>(tab.stored(:local, "poses") else "\{}")?.entries
-    else panic("it's unreadable")
-}
-
-test "a skit is stored at once and only once, and its last face joins it in its place" {
-  set_time_limit(120s)
-  tab = open_fresh(sample_skit)
-  for _ in 0..2 { tab.click("Save skit") }
-
-  expect stored_entries(tab) == [sample_skit] and tab.is_visible("Skit saved.")
-  tab.click("Save pose")
-  tab.focus(css(".album li:last-child .plain"))
-  wait(200ms)
-  expect stored_entries(tab)[1..] == [sample_entry]
-  expect tab.is_focused(css(".album li:last-child .plain"))
-
-  wait(4s)
-  tab.click("Save skit")
-  expect stored_entries(tab) is [first, _] and first == sample_entry
-
-  // Here the album knows its last face, and the skit on the stage doesn't.
-  tab.reload()
-  tab.click("Save skit")
-  expect stored_entries(tab) is [again, _] and again == sample_entry
-}
-
-test "a skit that's deleted before its face is found stays deleted, unless that's undone" {
-  set_time_limit(120s)
-  tab = open_fresh(sample_skit)
-  tab.click("Save skit")
-  expect blank_pictures(tab) == 1
-  if each(false, true) {
-    tab.store(:local, "poses", json.encode(Kept {}), is_heard: false)
-    wait(1s)
-    expect stored_entries(tab).is_empty() and captions(tab).is_empty()
-  } else {
-    tab.press_in(css(".album .delete"), "enter")
-    wait(1s)
-    expect stored_entries(tab).is_empty() and captions(tab).is_empty()
-    tab.click("Undo")
-    wait(200ms)
-    expect stored_entries(tab) == [sample_entry]
-  }
-}
-
-test "a skit that's cut and saved just before a reload gets its face and his remark" {
-  set_time_limit(120s)
-  tab = open_fresh(sample_skit)
-  tab.type("Caption", "")
-  tab.type(slider, "0.5")
-  wait(10ms)
-  tab.click("Start here")
-  tab.click("Save skit")
-  expect captions(tab) == ["…"]
-  tab.reload()
-  expect lengths(tab) == ["Skit, 2.5 s"]
-  wait(200ms)
-  last = Pose.from_code(sample_last_face) else panic("it's unreadable")
-  expect tab.is_visible("Play skit of 2.5 s, {last.mood().label}: {last.mood().remark}")
-}
-
-test "a skit that's saved under two captions before its face is found gets both pictures" {
-  set_time_limit(120s)
-  tab = open_fresh(idle_code("One"))
-  tab.click("Save skit")
-  tab.type("Caption", "Two")
-  tab.click("Save skit")
-  expect captions(tab) == ["Two", "One"] and lengths(tab) == ["Skit, 4 s", "Skit, 4 s"]
-  expect blank_pictures(tab) == 2
-  wait(2s)
-  expect captions(tab) == ["Two", "One"] and blank_pictures(tab) == 0
-
-  // No time passes here, so these faces come from the storage.
-  tab.reload()
-  expect captions(tab) == ["Two", "One"] and blank_pictures(tab) == 0
-}
-
-test "a face that there's no room to store still shows, and a broken skit doesn't hold it up" {
-  set_time_limit(120s)
-  tab = open_held()
-  tab.store(:local, "poses", json.encode(Kept { entries: [sample_skit, "skit.torn"] }))
-  tab.set_storage_full(true)
-  wait(200ms)
-  expect captions(tab).size == 1 and blank_pictures(tab) == 0
-  expect stored_entries(tab) == [sample_skit, "skit.torn"] and not tab.is_visible(unsaved_warning)
 }
 
 test "a cut skit is saved beside the whole one, which stays as it was" {
