@@ -11,8 +11,22 @@ const smallest_pool = 6
 // It takes half of a brow's drops to pass for one.
 const smallest_brow = 90
 
-// It takes this many to pass for half a mustache, or for a pool to fill a zone.
-const smallest_feature = 30
+const smallest_half_mustache = 30
+
+// He watches a pool that has this many drops away from the forehead and the lip.
+const smallest_runaway = 30
+
+// The brows meet if one pool has this many drops on each side of the forehead.
+const smallest_half_unibrow = 30
+
+// Each part of the face is the liquid in one zone, and is missing with fewer than `fewest` drops.
+// All four are measured in the same way, against a groove on the left, so a right one is mirrored.
+table Part       | zone: Zone      | fewest: Int            | is_right: Bool | groove: [Point] {
+  left_brow      | :left_forehead  | smallest_brow          | false          | grooves.left_brow
+  right_brow     | :right_forehead | smallest_brow          | true           | grooves.left_brow
+  left_mustache  | :left_lip       | smallest_half_mustache | false          | grooves.left_mustache
+  right_mustache | :right_lip      | smallest_half_mustache | true           | grooves.left_mustache
+}
 
 // A brow or half a mustache, compared with its groove. `lift` is how far its middle has risen, in
 // millimeters. `slant` is in degrees, and is positive if the end by the nose has tipped up.
@@ -73,35 +87,13 @@ fn of_snapped(drops: [Point]) -> Reading {
 
   all_pools = pools.of(drops)
   zones = sorted_into_zones(all_pools)
-  (right_forehead, right_lip) =
-    (zones.right_forehead.map(stage.mirrored), zones.right_lip.map(stage.mirrored))
   Reading {
-    left_brow: measure(
-      zones.left_forehead,
-      grooves.left_brow,
-      tallness_at(all_pools, :left_forehead),
-      smallest_brow,
-    ),
-    right_brow: measure(
-      right_forehead,
-      grooves.left_brow,
-      tallness_at(all_pools, :right_forehead),
-      smallest_brow,
-    ),
-    left_mustache: measure(
-      zones.left_lip,
-      grooves.left_mustache,
-      tallness_at(all_pools, :left_lip),
-      smallest_feature,
-    ),
-    right_mustache: measure(
-      right_lip,
-      grooves.left_mustache,
-      tallness_at(all_pools, :right_lip),
-      smallest_feature,
-    ),
-    brows_meet: all_pools.any(pool => fills(pool, :left_forehead) and fills(pool, :right_forehead)),
-    runaways: all_pools.filter(pool => fills(pool, :elsewhere)).map(pool => middle_of(pool)),
+    left_brow: feature_of(:left_brow, zones.left_forehead, all_pools),
+    right_brow: feature_of(:right_brow, zones.right_forehead, all_pools),
+    left_mustache: feature_of(:left_mustache, zones.left_lip, all_pools),
+    right_mustache: feature_of(:right_mustache, zones.right_lip, all_pools),
+    brows_meet: all_pools.any(pool => is_unibrow(pool)),
+    runaways: all_pools.filter(pool => is_runaway(pool)).map(pool => middle_of(pool)),
     pool_count: all_pools.size,
     tally: Tally {
       left_brow: zones.left_forehead.size,
@@ -112,6 +104,26 @@ fn of_snapped(drops: [Point]) -> Reading {
   }
 }
 
+// `drops` are those in the part's zone.
+fn feature_of(part: Part, drops: [Point], all_pools: [pools.Pool]) -> Feature? {
+  tallness = tallness_at(all_pools, part.zone)
+  if part.is_right {
+    return measure(drops.map(stage.mirrored), part.groove, tallness, part.fewest)
+  }
+
+  measure(drops, part.groove, tallness, part.fewest)
+}
+
+fn is_unibrow(pool: [Point]) -> Bool {
+  count_in(pool, :left_forehead) >= smallest_half_unibrow
+    and count_in(pool, :right_forehead) >= smallest_half_unibrow
+}
+
+fn is_runaway(pool: [Point]) -> Bool { count_in(pool, :elsewhere) >= smallest_runaway }
+
+fn count_in(pool: [Point], zone: Zone) -> Int { pool.count(drop => head.zone_of(drop) == zone) }
+
+// These four say what's measured without `Part` or `Zones`, which they judge, so don't merge them.
 spec fn on_the_left(all_pools: [pools.Pool], zone: Zone, groove: [Point], fewest: Int) -> Feature? {
   measure(lying_in(all_pools, zone), groove, tallness_at(all_pools, zone), fewest)
 }
@@ -137,10 +149,6 @@ spec fn lying_in(all_pools: [pools.Pool], zone: Zone) -> [Point] {
 
 spec fn part_in(drops: [Point], pool_size: Int, zone: Zone) -> [Point] {
   if pool_size < smallest_pool { [] } else { drops.filter(drop => head.zone_of(drop) == zone) }
-}
-
-fn fills(pool: [Point], zone: Zone) -> Bool {
-  pool.count(drop => head.zone_of(drop) == zone) >= smallest_feature
 }
 
 data Zones {
