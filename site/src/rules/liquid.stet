@@ -12,9 +12,8 @@ pub const step_seconds = 1.0 / 180.0
 
 pub type Liquid { pub readonly drops: List<Point>, pub readonly velocities: List<Point> }
   claim @drops.size == drop_count and @velocities.size == drop_count
-  // A drop that left the stage would be as good as lost.
-  claim every drop in @drops { stage.holds(drop) }
-  // One that was past the rim would be moved when its pose was restored.
+  // A drop that left the stage would be as good as lost, and one that was only past the rim would
+  // be moved when its pose was restored.
   claim every drop in @drops { stage.is_confined(drop) }
 
 // Liquid that lies in its grooves.

@@ -38,7 +38,6 @@ pub fn raised_by(magnets: Magnets, drops: [Point]) -> List<Spike> {
   claim every spike in result { millitesla_at(spike.base, magnets) > 15.0 }
 
   // None grows out of dry skin.
-  claim every spike in result { is_wet(spike.base, drops) }
   claim every spike in result { has_a_drop_by(spike.base, drops) }
 
   // And they do rise, at each wet place in the strongest magnet's rings where the field is enough.

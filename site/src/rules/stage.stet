@@ -16,13 +16,13 @@ pub fn mirrored(at: Point) -> Point { point(size - at.x, at.y) }
 
 pub fn holds(at: Point) -> Bool { 0.0 < at.x < size and 0.0 < at.y < size }
 
+// Inside the rim, and so on the stage. This has its own numbers, since it judges the code below.
 pub spec fn is_confined(at: Point) -> Bool { 12.0 <= at.x <= 788.0 and 12.0 <= at.y <= 788.0 }
 
 // The nearest point inside the rim. Even a point that isn't a number ends up there.
 pub fn confined(at: Point) -> Point {
-  claim 12.0 <= result.x <= 788.0 and 12.0 <= result.y <= 788.0
-  claim holds(result)
-  claim if 12.0 <= at.x <= 788.0 and 12.0 <= at.y <= 788.0 { result == at }
+  claim is_confined(result)
+  claim if is_confined(at) { result == at }
 
   point(inside_rim(at.x), inside_rim(at.y))
 }
