@@ -46,7 +46,7 @@ pub fn rewrite() {
 fn whole_album() -> List<Text> { entries_for(@album.codes, @last_faces) }
 
 // Replaces what's stored, and says whether that's now the whole album.
-pub fn write(entries: [Text]) -> ignorable Bool {
+fn write(entries: [Text]) -> ignorable Bool {
   @writer.set(Kept { entries })
   refresh()
   @album.is_saved()
